@@ -1,0 +1,5 @@
+import time { Date }
+
+pub fn day(text: Str) -> Date {
+  Date.parse(text) else panic("a test has a date that doesn't exist")
+}
