@@ -1,0 +1,109 @@
+// The charges and credits for one billing period.
+//
+// Rent is billed in advance. A stay is charged from its first day in the period to the period's
+// end, and if it ends sooner, it is credited from that day to the period's end. Every amount is
+// therefore the price of "the rest of the period". That is what makes a transfer between equally
+// priced units free: its credit and its charge are the same number, however it was rounded.
+import time { Date }
+import ./calendar { Period }
+import ./stays { Event, Money, Rent, Stay }
+
+pub type Side = charge | credit
+
+// A charge or a credit for the days from `first_day` to the end of its period.
+pub data Line {
+  side: Side,
+  event: Event?,  // none for the rent of a stay that was already under way
+  unit: Text,
+  rent: Rent,
+  first_day: Date,
+  days: Int,
+  amount: Money,  // negative for a credit
+}
+
+// The cents that `days` out of `length` cost, to the nearest cent, with a half going up.
+spec fn share(rent: Rent, days: Int, length: Int) -> Int {
+  if length <= 0 { 0 } else { (2 * rent.units * days + length) / (2 * length) }
+}
+
+// How many of the period's days are on or after the date.
+spec fn days_from(period: Period, date: Date) -> Int {
+  max(0, min(time.days_between(date, period.next_start), period.length()))
+}
+
+spec fn days_after_leaving(stay: Stay, period: Period) -> Int {
+  if stay.departure is some(left) { days_from(period, left.date) } else { 0 }
+}
+
+// What the stay costs in the period, in cents, once its credit is taken off its charge.
+pub spec fn cost(stay: Stay, period: Period) -> Int {
+  share(stay.rent, days_from(period, stay.arrival.date), period.length())
+    - share(stay.rent, days_after_leaving(stay, period), period.length())
+}
+
+// How many times the line bills a day of its period. A credit takes a day back.
+pub spec fn times_billed(line: Line, day: Date) -> Int {
+  if day < line.first_day { 0 } else if line.side == :charge { 1 } else { -1 }
+}
+
+fn rest_of_period(period: Period, stay: Stay, side: Side, event: Event?, first_day: Date) -> Line {
+  require period.has(first_day)
+  claim result.amount.units
+    == share(stay.rent, days_from(period, first_day), period.length())
+      * if side == :charge { 1 } else { -1 }
+
+  days = time.days_between(first_day, period.next_start)
+  price = Money(stay.rent).mul_div(days, period.length(), :half_up) else never
+  amount = if side == :charge { price } else { -price }
+  Line { side, event, unit: stay.unit, rent: stay.rent, first_day, days, amount }
+}
+
+// Returns the stay's charge and then its credit, where the period has them.
+pub fn lines_for(stay: Stay, period: Period) -> List<Line> {
+  claim result.sum(line => line.amount.units) == cost(stay, period)
+  claim every line in result { line.unit == stay.unit }
+
+  // The unit is billed once for each day of the stay, and for no other day.
+  claim every day: Date {
+    if period.has(day) {
+      result.sum(line => times_billed(line, day)) == if stay.occupies(day) { 1 } else { 0 }
+    }
+  }
+
+  arrives_now = stay.arrival.date >= period.start
+  first_day = if arrives_now { stay.arrival.date } else { period.start }
+  has_left = stay.departure is some(left) and left.date <= first_day
+  if has_left or not period.has(first_day) { return [] }
+
+  event = if arrives_now { some(stay.arrival.event) } else { none }
+  charge = rest_of_period(period, stay, :charge, event, first_day)
+  if stay.departure is some(left) and period.has(left.date) {
+    [charge, rest_of_period(period, stay, :credit, left.event, left.date)]
+  } else {
+    [charge]
+  }
+}
+
+pub proof fn a_full_period_costs_the_rent(stay: Stay, period: Period) {
+  require stay.occupies(period.start), stay.occupies(period.last_day())
+  claim cost(stay, period) == stay.rent.units
+}
+
+// The business never pays a tenant to stay, and part of a period never costs more than all of it.
+pub proof fn a_stay_costs_from_nothing_to_the_rent(stay: Stay, period: Period) {
+  claim 0 <= cost(stay, period) <= stay.rent.units
+}
+
+// The cost is less than a cent away from rent * days occupied / days in the period.
+pub proof fn rounding_is_under_a_cent(stay: Stay, period: Period) {
+  spec days = days_from(period, stay.arrival.date) - days_after_leaving(stay, period)
+  claim (cost(stay, period) * period.length() - stay.rent.units * days).abs() < period.length()
+}
+
+// Cutting a stay in two, at any day and into any units of the same rent, costs nothing.
+pub proof fn an_equal_transfer_is_free(whole: Stay, before: Stay, after: Stay, period: Period) {
+  require before.rent == whole.rent, after.rent == whole.rent
+  require before.arrival == whole.arrival, after.departure == whole.departure
+  require before.departure == some(after.arrival)
+  claim cost(before, period) + cost(after, period) == cost(whole, period)
+}
