@@ -1,5 +1,6 @@
 // A tenant's time in one unit.
 import time { Date }
+import ./calendar { BillableDate }
 
 pub type Money = Decimal(2)
 pub type Rent = Money where it >= 0
@@ -11,7 +12,7 @@ pub table Event | title: Str {
 }
 
 // What began or ended a stay, and when.
-pub data Move { event: Event, date: Date }
+pub data Move { event: Event, date: BillableDate }
 
 // A stay that hasn't ended has no departure.
 pub data Stay { unit: Text, rent: Rent, arrival: Move, departure: Move? = none }

@@ -1,0 +1,127 @@
+// One tenant's stays, and their bill for each period.
+import time { Date }
+import ./calendar { Anchor, BillableDate, Period }
+import ./proration { Line }
+import ./stays { Move, Rent, Stay }
+
+// A tenant may have several units at once, and all of them are billed on the one anchor.
+pub type Tenant {
+  pub readonly name: Text,
+  pub readonly anchor: Anchor,
+  pub readonly stays: List<Stay> = [],
+}
+
+pub data Bill { period: Period, lines: List<Line> }
+
+spec fn Bill.times_billed(self, day: Date) -> Int {
+  if @period.has(day) { @lines.sum(line => proration.times_billed(line, day)) } else { 0 }
+}
+
+pub fn Tenant.new(name: Str, anchor: Anchor) -> Tenant { Tenant { name, anchor } }
+
+// What the tenant owes for the period, in cents.
+pub spec fn Tenant.owes(self, period: Period) -> Int {
+  @stays.sum(stay => proration.cost(stay, period))
+}
+
+pub spec fn Tenant.units_on(self, day: Date) -> Int { @stays.count(stay => stay.occupies(day)) }
+
+// Whether the stay at this position is still going on, and had begun by the date.
+fn Tenant.can_leave(self, at: Size, date: Date) -> Bool {
+  at < @stays.size and @stays[at].departure is none and @stays[at].arrival.date <= date
+}
+
+// Returns the new stay's position.
+pub fn Tenant.move_in(edit self, unit: Str, rent: Rent, date: BillableDate) -> Size {
+  claim every day: Date {
+    @units_on(day) == (old self).units_on(day) + if day >= date { 1 } else { 0 }
+  }
+
+  @stays.push(Stay { unit, rent, arrival: Move { event: :move_in, date } })
+  @stays.size - 1
+}
+
+// Ends the stay at `at` and begins one in `unit`. Returns the new stay's position.
+pub fn Tenant.transfer(edit self, at: Size, unit: Str, rent: Rent, date: BillableDate) -> Size {
+  require @can_leave(at, date)
+
+  // The day of the transfer goes to the new unit and not to the old one.
+  claim @stays[result].unit == unit and @stays[result].rent == rent
+  claim @stays[result].occupies(date) and not @stays[at].occupies(date)
+
+  // No day is gained or lost.
+  claim every day: Date { @units_on(day) == (old self).units_on(day) }
+
+  // A move to a unit of the same rent changes no period's total.
+  claim if rent == (old @stays)[at].rent {
+    every period: Period { @owes(period) == (old self).owes(period) }
+  }
+
+  move = Move { event: :transfer, date }
+  @stays[at] = Stay { ..@stays[at], departure: move }
+  @stays.push(Stay { unit, rent, arrival: move })
+  @stays.size - 1
+}
+
+pub fn Tenant.move_out(edit self, at: Size, date: BillableDate) {
+  require @can_leave(at, date)
+  claim every day: Date {
+    @units_on(day) == (old self).units_on(day) - if day >= date { 1 } else { 0 }
+  }
+
+  @stays[at] = Stay { ..@stays[at], departure: Move { event: :move_out, date } }
+}
+
+// Returns the period's charges and credits in order of date.
+pub fn Tenant.lines_for(self, period: Period) -> List<Line> {
+  claim result.sum(line => line.amount.units) == @owes(period)
+  claim every day: Date {
+    if period.has(day) {
+      result.sum(line => proration.times_billed(line, day)) == @units_on(day)
+    }
+  }
+
+  var lines = List<Line>()
+  for stay in @stays { lines.append(proration.lines_for(stay, period)) }
+
+  // The sort is stable, so a transfer's credit stays ahead of its charge.
+  lines.sort_by(line => line.first_day)
+  lines
+}
+
+// Returns a bill for each period that begins by `through` and has something to charge.
+pub fn Tenant.bills(self, through: BillableDate) -> List<Bill> {
+  claim every bill in result { calendar.is_period_of(@anchor, bill.period) }
+  claim every bill in result {
+    bill.lines.sum(line => line.amount.units) == @owes(bill.period)
+  }
+
+  // Over all the bills, each day is paid for once for each unit that the tenant had that day.
+  claim every day: Date {
+    if day <= through { result.sum(bill => bill.times_billed(day)) == @units_on(day) }
+  }
+
+  first = @stays.min_by(stay => stay.arrival.date) else return []
+  periods = calendar.periods(@anchor, first.arrival.date, through)
+  var bills = List<Bill>()
+  for at, period in periods {
+    invariant every day: Date {
+      bills.sum(bill => bill.times_billed(day))
+        == @units_on(day) * periods[..at].count(each => each.has(day))
+    }
+
+    lines = @lines_for(period)
+    if not lines.is_empty() { bills.push(Bill { period, lines }) }
+  }
+
+  bills
+}
+
+// In cents. An i128 has room for any number of the largest amounts.
+pub fn Bill.total(self) -> i128 {
+  claim result == @lines.sum(line => line.amount.units)
+
+  var cents: i128 = 0
+  for line in @lines { cents += line.amount.units }
+  cents
+}
