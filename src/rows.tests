@@ -1,0 +1,104 @@
+import ./helpers { day, header }
+
+fn complaint(file: [u8]) -> Text {
+  _ = read(file) catch e { return "{e.line}: {e.message}" }
+  "accepted"
+}
+
+fn about_row(row: Str) -> Text { complaint("{header}{row}\n") }
+
+test "each kind of row is read" {
+  file = """
+    {header}2024-01-31,Ann,move-in,A1,,100,
+    2024-02-01,Bo,move-in,A2,,0.5,31
+    2024-02-10,Ann,transfer,A1,B2,150.25,
+    2024-03-05,Ann,move-out,B2,,,
+    """
+  expect read(file) == [
+    Row {
+      line: 2,
+      date: day("2024-01-31"),
+      tenant: "Ann",
+      unit: "A1",
+      action: :move_in(100, none),
+    },
+    Row { line: 3, date: day("2024-02-01"), tenant: "Bo", unit: "A2", action: :move_in(0.50, 31) },
+    Row {
+      line: 4,
+      date: day("2024-02-10"),
+      tenant: "Ann",
+      unit: "A1",
+      action: :transfer("B2", 150.25),
+    },
+    Row { line: 5, date: day("2024-03-05"), tenant: "Ann", unit: "B2", action: :move_out },
+  ]
+}
+
+test "a spreadsheet's export is read" {
+  names = "\u{feff}Tenant, Date ,Note,Event,Unit,To_Unit,Rent,Anchor\r\n"
+  expect read("{names},,,,,,,\r\n\r\n\"Lee, Ann\", 2024-01-31 ,\"a\nb\",Move-Out, A1 ,,,\r\n")
+    == [Row { line: 4, date: day("2024-01-31"), tenant: "Lee, Ann", unit: "A1", action: :move_out }]
+}
+
+test "the header needs every column, once" {
+  expect complaint(header) == "accepted"
+  expect complaint("") == `1: the header has no "date" column`
+  expect complaint(header.replace("anchor", "anchr")) == `1: the header has no "anchor" column`
+  expect complaint("Rent,{header}") == "1: two columns have the same name"
+}
+
+test "a file that isn't CSV text is refused" {
+  expect about_row("2024-01-31,Ann,move-in,A1,,1,250.00,")
+    == "2: a row has a different number of cells than the header"
+  expect about_row(`2024-01-31,"Ann,move-in,A1,,100,`) == "2: a quote isn't closed"
+  expect complaint(concat([header, "\n", [0xe9]])) == "3: this isn't UTF-8 text"
+}
+
+test "a date has to exist" {
+  date = each("2023-02-29", "2024-04-31", "1/31/2024", "2024-1-5")
+  expect about_row("{date},Ann,move-out,A1,,,")
+    == "2: date \"{date}\" isn't a real date written as YYYY-MM-DD"
+}
+
+test "a date has to leave room for its period" {
+  date = each("0000-12-31", "9999-01-01")
+  expect about_row("{date},Ann,move-out,A1,,,")
+    == "2: date \"{date}\" isn't in the years 0001 to 9998"
+}
+
+test "a rent is a plain amount in whole cents" {
+  rent = each("-5", "+5", "$5", "1e3", "1.500", "9.999", "5.", ".5", "1.2.3")
+  expect about_row("2024-01-31,Ann,move-in,A1,,{rent},")
+    == "2: rent \"{rent}\" isn't an amount such as 95 or 1250.50"
+}
+
+test "a rent has to fit" {
+  expect about_row("2024-01-31,Ann,move-in,A1,,92233720368547758.07,") == "accepted"
+  expect about_row("2024-01-31,Ann,move-in,A1,,92233720368547758.08,")
+    == `2: rent "92233720368547758.08" is too large`
+}
+
+test "an anchor is a day of the month" {
+  anchor = each("0", "32", "-1", "+1", "1st", "99999999999999999999")
+  expect about_row("2024-01-31,Ann,move-in,A1,,100,{anchor}")
+    == "2: anchor \"{anchor}\" isn't a day of the month from 1 to 31"
+}
+
+test "a row has the cells that its event needs, and no others" {
+  expect about_row("2024-01-31, ,move-in,A1,,100,") == "2: tenant can't be blank"
+  expect about_row("2024-01-31,Ann,move-in,,,100,") == "2: unit can't be blank"
+  expect about_row("2024-01-31,Ann,move-in,A1,,,") == "2: rent can't be blank"
+  expect about_row("2024-01-31,Ann,move-in,A1,B2,100,")
+    == "2: to_unit has to be blank for a move-in"
+  expect about_row("2024-01-31,Ann,transfer,A1,,100,") == "2: to_unit can't be blank"
+  expect about_row("2024-01-31,Ann,transfer,A1,B2,100,5")
+    == "2: anchor has to be blank for a transfer"
+  expect about_row("2024-01-31,Ann,move-out,A1,,100,") == "2: rent has to be blank for a move-out"
+  expect about_row("2024-01-31,Ann,evict,A1,,,")
+    == `2: event "evict" isn't move-in, transfer or move-out`
+}
+
+test "a name can't add lines to the statement" {
+  expect about_row("2024-01-31,\"Ann\nTotal\",move-out,A1,,,")
+    == "2: tenant has a line break or another control character in it"
+}
