@@ -18,6 +18,8 @@ pub data Row { line: Int, date: BillableDate, tenant: Text, unit: Text, action: 
 // Something that the clerk has to mend in the file.
 pub data Mistake { line: Int, message: Text }
 
+pub fn Row.mistake(self, message: Str) -> Mistake { Mistake { line: @line, message } }
+
 pub fn read(file: [u8]) -> List<Row> {
   text = file.utf8()
     else fail Mistake { line: first_line_not_utf8(file), message: "this isn't UTF-8 text" }

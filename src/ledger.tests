@@ -1,0 +1,78 @@
+import ./helpers { header }
+
+// Describes the tenants and their stays, or else the mistake.
+fn played(lines: [Str]) -> Text {
+  found = tenants_in(rows.read(header + lines.join("\n"))) catch e {
+    return "{e.line}: {e.message}"
+  }
+
+  found
+    .map(tenant => {
+      spans = tenant.stays.map(stay => {
+        "{stay.unit} {stay.arrival.date}..{stay.departure.map(left => "{left.date}") else ""}"
+      })
+
+      "{tenant.name} ({tenant.anchor}) {spans.join(", ")}"
+    })
+    .join("; ")
+}
+
+const ann_moves_in = "2024-01-31,Ann,move-in,A1,,100,"
+
+test "the anchor is the day of the first move-in, unless it's given" {
+  expect played([ann_moves_in]) == "Ann (31) A1 2024-01-31.."
+  expect played(["2024-01-31,Ann,move-in,A1,,100,5"]) == "Ann (5) A1 2024-01-31.."
+}
+
+test "rows may be in any order of date" {
+  expect played([
+    "2024-03-05,Ann,move-out,B2,,,",
+    "2024-02-10,Ann,transfer,A1,B2,90,",
+    ann_moves_in,
+  ]) == "Ann (31) A1 2024-01-31..2024-02-10, B2 2024-02-10..2024-03-05"
+}
+
+test "rows of one date are played in the file's order" {
+  leaves = "2024-01-31,Ann,move-out,A1,,,"
+  expect played([ann_moves_in, leaves]) == "Ann (31) A1 2024-01-31..2024-01-31"
+  expect played([leaves, ann_moves_in]) == "2: Ann isn't in unit A1 on 2024-01-31"
+}
+
+test "a tenant keeps their anchor for a second unit, and when they come back" {
+  expect played([ann_moves_in, "2024-02-10,Ann,move-in,B2,,90,31"])
+    == "Ann (31) A1 2024-01-31.., B2 2024-02-10.."
+  expect played([ann_moves_in, "2024-02-10,Ann,move-out,A1,,,", "2024-06-07,Ann,move-in,A1,,90,"])
+    == "Ann (31) A1 2024-01-31..2024-02-10, A1 2024-06-07.."
+  expect played([ann_moves_in, "2024-02-10,Ann,move-in,B2,,90,10"])
+    == "3: Ann already has anchor 31, so it can't be 10"
+}
+
+test "names are compared without regard to case" {
+  expect played([ann_moves_in, "2024-02-10,ANN,move-out,a1,,,"])
+    == "Ann (31) A1 2024-01-31..2024-02-10"
+}
+
+test "a tenant can only leave a unit that they're in" {
+  expect played([ann_moves_in, "2024-02-10,Bo,move-out,A1,,,"])
+    == "3: Bo isn't in unit A1 on 2024-02-10"
+  expect played([ann_moves_in, "2024-02-10,Ann,transfer,B2,C3,90,"])
+    == "3: Ann isn't in unit B2 on 2024-02-10"
+  expect played([ann_moves_in, "2024-01-30,Ann,move-out,A1,,,"])
+    == "3: Ann isn't in unit A1 on 2024-01-30"
+}
+
+test "a repeated row isn't billed twice" {
+  expect played([ann_moves_in, ann_moves_in]) == "3: Ann is already in unit A1 on 2024-01-31"
+  moves = "2024-02-10,Ann,transfer,A1,B2,90,"
+  expect played([ann_moves_in, moves, moves]) == "4: Ann isn't in unit A1 on 2024-02-10"
+}
+
+test "a transfer goes to a unit that the tenant isn't in" {
+  expect played([ann_moves_in, "2024-02-10,Ann,transfer,A1,a1,90,"])
+    == "3: a transfer needs two different units"
+  expect played([
+    ann_moves_in,
+    "2024-02-01,Ann,move-in,B2,,90,",
+    "2024-02-10,Ann,transfer,A1,B2,90,",
+  ]) == "4: Ann is already in unit B2 on 2024-02-10"
+}
