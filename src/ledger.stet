@@ -21,7 +21,13 @@ type Ledger {
 pub fn tenants_in(take all_rows: List<Row>) -> List<Tenant> {
   all_rows.sort_by(row => row.date)
   var ledger = Ledger {}
-  for row in all_rows { ledger.play(row) }
+  for same_day in all_rows.chunks_by(row => row.date) {
+    for row in same_day { ledger.play(row) }
+
+    // This waits for the day's end, so that tenants can swap units or hand one over in any order.
+    for row in reverse same_day { ledger.refuse_shared_unit(row) }
+  }
+
   ledger.tenants.values()
 }
 
@@ -72,6 +78,25 @@ fn Ledger.vacate(edit self, row: Row) -> Size {
   edit occupants = @occupants.get_or_insert(key_of(row.unit), Map())
   occupants.swap_remove(key_of(row.tenant))
     else fail row.mistake("{row.tenant} isn't in unit {row.unit} on {row.date}")
+}
+
+// Fails if the row put its tenant in a unit that someone else still has, as both would pay for it.
+fn Ledger.refuse_shared_unit(self, row: Row) {
+  unit = match row.action {
+    :move_in(_, _) => row.unit
+    :transfer(to_unit, _) => to_unit
+    :move_out => return
+  }
+
+  occupants = @occupants.get(key_of(unit)) else panic("the row has been played")
+  tenant = key_of(row.tenant)
+  if not occupants.has(tenant) { return }
+  for other, _ in occupants {
+    if other != tenant {
+      name = @tenants.get(other)?.name else panic("anyone in a unit has moved in")
+      fail row.mistake("unit {unit} is still rented to {name} on {row.date}")
+    }
+  }
 }
 
 fn Ledger.tenant_of(self, row: Row) -> edit Tenant {

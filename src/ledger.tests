@@ -76,3 +76,27 @@ test "a transfer goes to a unit that the tenant isn't in" {
     "2024-02-10,Ann,transfer,A1,B2,90,",
   ]) == "4: Ann is already in unit B2 on 2024-02-10"
 }
+
+test "two tenants can't have one unit on the same day" {
+  expect played([ann_moves_in, "2024-01-31,Bo,move-in,A1,,100,"])
+    == "3: unit A1 is still rented to Ann on 2024-01-31"
+  expect played([ann_moves_in, "2024-02-10,Ann,move-out,A1,,,", "2024-02-09,Bo,move-in,a1,,100,"])
+    == "4: unit a1 is still rented to Ann on 2024-02-09"
+  expect played([
+    ann_moves_in,
+    "2024-01-05,Bo,move-in,B2,,90,",
+    "2024-02-10,Bo,transfer,B2,A1,100,",
+  ]) == "4: unit A1 is still rented to Ann on 2024-02-10"
+}
+
+test "a unit can be let again on the day that it's left" {
+  expect played([ann_moves_in, "2024-02-10,Bo,move-in,A1,,100,", "2024-02-10,Ann,move-out,A1,,,"])
+    == "Ann (31) A1 2024-01-31..2024-02-10; Bo (10) A1 2024-02-10.."
+}
+
+test "two tenants can swap units" {
+  swap_rows = ["2024-02-10,Ann,transfer,A1,B2,90,", "2024-02-10,Bo,transfer,B2,A1,100,"]
+  expect played([ann_moves_in, "2024-02-01,Bo,move-in,B2,,90,", swap_rows[0], swap_rows[1]])
+    == "Ann (31) A1 2024-01-31..2024-02-10, B2 2024-02-10..; "
+      + "Bo (1) B2 2024-02-01..2024-02-10, A1 2024-02-10.."
+}
