@@ -6,7 +6,7 @@ pub type Anchor = Int where 1 <= it <= 31
 
 // A date that can be billed. Its period may reach into the year before or the year after, so the
 // calendar's first and last years are left out.
-pub type BillableDate = Date where 1 <= it.year <= 9998
+pub type BillableDate = Date where 1 <= it.year <= 9998, "must be in the years 0001 to 9998"
 
 // The days from one billing day up to, but not including, the next.
 pub data Period { start: Date, next_start: Date }
