@@ -1,0 +1,29 @@
+#!/bin/sh
+# Bills a large business, and then the longest stay that the calendar allows.
+set -eu
+
+header='date,tenant,event,unit,to_unit,rent,anchor'
+
+expect_total() {
+  last=$(tail -n 1 out)
+  [ "$last" = "Total for all tenants: $1" ] || { echo "expected $1, but got: $last"; exit 1; }
+}
+
+# 10,000 tenants on every anchor stay for exactly 60 periods, with an equal transfer each year.
+awk -v header="$header" 'BEGIN {
+  print header
+  for (n = 0; n < 10000; n++) {
+    anchor = n % 31 + 1
+    printf "2020-01-%02d,Tenant %d,move-in,%d-2019,,99.99,\n", anchor, n, n
+    for (year = 2020; year < 2025; year++)
+      printf "%d-02-%02d,Tenant %d,transfer,%d-%d,%d-%d,99.99,\n", year, n % 28 + 1, n, n, year - 1, n, year
+    printf "2025-01-%02d,Tenant %d,move-out,%d-2024,,,\n", anchor, n, n
+  }
+}' > in
+"$PROGRAM" in > out
+expect_total 59994000.00
+
+# 9,998 years are 119,976 periods.
+printf '%s\n0001-01-31,Ann,move-in,A1,,1.00,\n' "$header" > in
+"$PROGRAM" in --through 9998-12-31 > out
+expect_total 119976.00
