@@ -1,5 +1,5 @@
 // Billing days, and the periods between them.
-import time { Date, YearMonth }
+import time { Date }
 
 // The day of the month on which a tenant's rent falls due.
 pub type Anchor = Int where 1 <= it <= 31
