@@ -17,7 +17,11 @@ spec fn Bill.times_billed(self, day: Date) -> Int {
   if @period.has(day) { @lines.sum(line => proration.times_billed(line, day)) } else { 0 }
 }
 
-pub fn Tenant.new(name: Str, anchor: Anchor) -> Tenant { Tenant { name, anchor } }
+pub fn Tenant.new(name: Str, anchor: Anchor) -> Tenant {
+  claim result.name == name and result.anchor == anchor and result.stays.is_empty()
+
+  Tenant { name, anchor }
+}
 
 // What the tenant owes for the period, in cents.
 pub spec fn Tenant.owes(self, period: Period) -> Int {
@@ -31,8 +35,20 @@ fn Tenant.can_leave(self, at: Size, date: Date) -> Bool {
   at < @stays.size and @stays[at].departure is none and @stays[at].arrival.date <= date
 }
 
+// The same stays, except that the one at this position has ended.
+spec fn ending(before: [Stay], at: Size, departure: Move) -> [Stay] {
+  require at < before.size, before[at].arrival.date <= departure.date
+
+  before.with_item_at(at, Stay { ..before[at], departure })
+}
+
 // Returns the new stay's position.
 pub fn Tenant.move_in(edit self, unit: Str, rent: Rent, date: BillableDate) -> Size {
+  // One stay is added, and nothing else changes.
+  claim @name == old @name and @anchor == old @anchor
+  claim @stays == old @stays + [Stay { unit, rent, arrival: Move { event: :move_in, date } }]
+  claim result == old @stays.size
+
   claim every day: Date {
     @units_on(day) == (old self).units_on(day) + if day >= date { 1 } else { 0 }
   }
@@ -44,6 +60,13 @@ pub fn Tenant.move_in(edit self, unit: Str, rent: Rent, date: BillableDate) -> S
 // Ends the stay at `at` and begins one in `unit`. Returns the new stay's position.
 pub fn Tenant.transfer(edit self, at: Size, unit: Str, rent: Rent, date: BillableDate) -> Size {
   require @can_leave(at, date)
+
+  // One stay ends, one is added, and nothing else changes.
+  claim @name == old @name and @anchor == old @anchor
+  claim @stays
+    == ending(old @stays, at, Move { event: :transfer, date })
+      + [Stay { unit, rent, arrival: Move { event: :transfer, date } }]
+  claim result == old @stays.size
 
   // The day of the transfer goes to the new unit and not to the old one.
   claim @stays[result].unit == unit and @stays[result].rent == rent
@@ -65,6 +88,11 @@ pub fn Tenant.transfer(edit self, at: Size, unit: Str, rent: Rent, date: Billabl
 
 pub fn Tenant.move_out(edit self, at: Size, date: BillableDate) {
   require @can_leave(at, date)
+
+  // One stay ends, and nothing else changes.
+  claim @name == old @name and @anchor == old @anchor
+  claim @stays == ending(old @stays, at, Move { event: :move_out, date })
+
   claim every day: Date {
     @units_on(day) == (old self).units_on(day) - if day >= date { 1 } else { 0 }
   }
