@@ -46,6 +46,27 @@ pub spec fn times_billed(line: Line, day: Date) -> Int {
   if day < line.first_day { 0 } else if line.side == :charge { 1 } else { -1 }
 }
 
+// Whether a clerk who checks the line by hand finds it right: its days run from its first day to
+// the period's end, and its amount is those days' share of its rent.
+pub spec fn Line.adds_up(self, period: Period) -> Bool {
+  period.has(@first_day)
+    and @days == time.days_between(@first_day, period.next_start)
+    and @amount.units
+      == share(@rent, @days, period.length()) * if @side == :charge { 1 } else { -1 }
+}
+
+// Whether the line has the stay's unit and rent, and the event and date of its arrival or
+// departure. Plain rent is for a stay that began in an earlier period.
+pub spec fn Line.is_for(self, stay: Stay, period: Period) -> Bool {
+  has_its_cause = match @side {
+    :credit => stay.departure is some(left) and @event == left.event and @first_day == left.date
+    :charge if stay.arrival.date < period.start => @event is none and @first_day == period.start
+    :charge => @event == stay.arrival.event and @first_day == stay.arrival.date
+  }
+
+  @unit == stay.unit and @rent == stay.rent and has_its_cause
+}
+
 fn rest_of_period(period: Period, stay: Stay, side: Side, event: Event?, first_day: Date) -> Line {
   require period.has(first_day)
   claim result.amount.units
@@ -61,7 +82,7 @@ fn rest_of_period(period: Period, stay: Stay, side: Side, event: Event?, first_d
 // Returns the stay's charge and then its credit, where the period has them.
 pub fn lines_for(stay: Stay, period: Period) -> List<Line> {
   claim result.sum(line => line.amount.units) == cost(stay, period)
-  claim every line in result { line.unit == stay.unit }
+  claim every line in result { line.is_for(stay, period) and line.adds_up(period) }
 
   // The unit is billed once for each day of the stay, and for no other day.
   claim every day: Date {
@@ -82,6 +103,16 @@ pub fn lines_for(stay: Stay, period: Period) -> List<Line> {
   } else {
     [charge]
   }
+}
+
+// No line is more than half a cent from rent * days / days in the period. A credit never adds to a
+// bill, and a charge never takes from one.
+pub proof fn a_line_is_right_to_the_nearest_cent(line: Line, period: Period) {
+  require line.adds_up(period)
+
+  spec excess = line.amount.units.abs() * period.length() - line.rent.units * line.days
+  claim -period.length() < 2 * excess <= period.length()
+  claim if line.side == :charge { line.amount >= 0 } else { line.amount <= 0 }
 }
 
 pub proof fn a_full_period_costs_the_rent(stay: Stay, period: Period) {

@@ -100,8 +100,14 @@ pub fn Tenant.move_out(edit self, at: Size, date: BillableDate) {
   @stays[at] = Stay { ..@stays[at], departure: Move { event: :move_out, date } }
 }
 
+// Whether the line is for one of the tenant's stays, and its own figures give its amount.
+spec fn Tenant.accounts_for(self, line: Line, period: Period) -> Bool {
+  line.adds_up(period) and any stay in @stays { line.is_for(stay, period) }
+}
+
 // Returns the period's charges and credits in order of date.
 pub fn Tenant.lines_for(self, period: Period) -> List<Line> {
+  claim every line in result { @accounts_for(line, period) }
   claim result.sum(line => line.amount.units) == @owes(period)
   claim every day: Date {
     if period.has(day) {
@@ -122,6 +128,10 @@ pub fn Tenant.bills(self, through: BillableDate) -> List<Bill> {
   claim every bill in result { calendar.is_period_of(@anchor, bill.period) }
   claim every bill in result {
     bill.lines.sum(line => line.amount.units) == @owes(bill.period)
+  }
+
+  claim every bill in result {
+    every line in bill.lines { @accounts_for(line, bill.period) }
   }
 
   // Over all the bills, each day is paid for once for each unit that the tenant had that day.
