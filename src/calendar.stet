@@ -63,20 +63,30 @@ pub fn periods(anchor: Anchor, first: BillableDate, last: BillableDate) -> List<
   claim every period in result { is_period_of(anchor, period) }
   claim every period in result { first < period.next_start and period.start <= last }
 
-  // No day is skipped or repeated.
-  claim every day: Date {
-    if first <= day <= last { result.count(period => period.has(day)) == 1 }
+  claim every later in 0..result.size {
+    every earlier in 0..later { result[earlier].next_start <= result[later].start }
   }
+
+  // No day is skipped or repeated, up to the end of the period that `last` is in.
+  spec final = period_on(anchor, last)
+  claim every day: Date {
+    if first <= day < final.next_start { result.count(period => period.has(day)) == 1 }
+  }
+
+  claim every period in result { period.next_start <= final.next_start }
 
   var found = List<Period>(), period = period_on(anchor, first)
   while period.start <= last {
     invariant is_period_of(anchor, period) and first < period.next_start
+    invariant every each in found { each.next_start <= period.start }
+    invariant every each in found { each.next_start <= final.next_start }
     invariant every day: Date {
       if first <= day {
         found.count(each => each.has(day)) == if day < period.start { 1 } else { 0 }
       }
     }
 
+    proof periods_never_overlap(anchor, period, final, last)
     found.push(period)
     if period.next_start > last { break }
     next = period_on(anchor, period.next_start)
@@ -84,6 +94,7 @@ pub fn periods(anchor: Anchor, first: BillableDate, last: BillableDate) -> List<
     period = next
   }
 
+  proof periods_never_overlap(anchor, period, final, last)
   found
 }
 
@@ -91,4 +102,5 @@ pub fn periods(anchor: Anchor, first: BillableDate, last: BillableDate) -> List<
 pub proof fn periods_never_overlap(anchor: Anchor, a: Period, b: Period, date: Date) {
   require is_period_of(anchor, a), is_period_of(anchor, b)
   claim if a.has(date) and b.has(date) { a == b }
+  claim a == b or a.next_start <= b.start or b.next_start <= a.start
 }

@@ -126,6 +126,15 @@ pub fn Tenant.lines_for(self, period: Period) -> List<Line> {
 // Returns a bill for each period that begins by `through` and has something to charge.
 pub fn Tenant.bills(self, through: BillableDate) -> List<Bill> {
   claim every bill in result { calendar.is_period_of(@anchor, bill.period) }
+  claim every bill in result { bill.period.start <= through and not bill.lines.is_empty() }
+
+  // The bills are in order, and no period has two.
+  claim every later in 0..result.size {
+    every earlier in 0..later {
+      result[earlier].period.next_start <= result[later].period.start
+    }
+  }
+
   claim every bill in result {
     bill.lines.sum(line => line.amount.units) == @owes(bill.period)
   }
@@ -134,9 +143,11 @@ pub fn Tenant.bills(self, through: BillableDate) -> List<Bill> {
     every line in bill.lines { @accounts_for(line, bill.period) }
   }
 
-  // Over all the bills, each day is paid for once for each unit that the tenant had that day.
+  // Over all the bills, each day is paid for once for each unit that the tenant had that day. That
+  // goes on to the end of the period that `through` is in, and no later day is paid for at all.
   claim every day: Date {
-    if day <= through { result.sum(bill => bill.times_billed(day)) == @units_on(day) }
+    result.sum(bill => bill.times_billed(day))
+      == if day < calendar.period_on(@anchor, through).next_start { @units_on(day) } else { 0 }
   }
 
   first = @stays.min_by(stay => stay.arrival.date) else return []
@@ -146,6 +157,10 @@ pub fn Tenant.bills(self, through: BillableDate) -> List<Bill> {
     invariant every day: Date {
       bills.sum(bill => bill.times_billed(day))
         == @units_on(day) * periods[..at].count(each => each.has(day))
+    }
+
+    invariant every bill in bills {
+      every ahead in at..periods.size { bill.period.next_start <= periods[ahead].start }
     }
 
     lines = @lines_for(period)
