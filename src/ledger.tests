@@ -1,4 +1,5 @@
 import ./helpers { header }
+import ./model { Account, Entry, Holding, ModelDay }
 
 // Describes the tenants and their stays, or else the mistake.
 fn played(lines: [Str]) -> Text {
@@ -99,4 +100,69 @@ test "two tenants can swap units" {
   expect played([ann_moves_in, "2024-02-01,Bo,move-in,B2,,90,", swap_rows[0], swap_rows[1]])
     == "Ann (31) A1 2024-01-31..2024-02-10, B2 2024-02-10..; "
       + "Bo (1) B2 2024-02-01..2024-02-10, A1 2024-02-10.."
+}
+
+fn as_account(tenant: Tenant, days: [ModelDay]) -> Account {
+  holdings = tenant.stays.map(stay => {
+    (came, came_by) = (position_of(stay.arrival, days), stay.arrival.event.title)
+    holding = Holding { unit: stay.unit, cents: stay.rent.units, came, came_by }
+    left = stay.departure else return holding
+    Holding { ..holding, went: position_of(left, days), went_by: left.event.title }
+  })
+
+  Account { name: tenant.name, anchor: tenant.anchor, holdings }
+}
+
+fn position_of(move: stays.Move, days: [ModelDay]) -> Int {
+  days.find_where(each => each.text == "{move.date}") else panic("no row has this date")
+}
+
+// Every row for two tenants and two units, on the second and third of the days. Each has a rent of
+// its own, and the names are in capitals on the third day.
+fn possible_entries() -> List<Entry> {
+  var entries = List<Entry>()
+  for (day, names, units) in [(1, ["Ann", "Bo"], ["a", "b"]), (2, ["ANN", "BO"], ["A", "B"])] {
+    for tenant in names {
+      for at, unit in units {
+        entry = Entry { day, tenant, kind: :move_out, unit }
+        entries.push(entry)
+        entries.push(Entry { ..entry, kind: :move_in, cents: entries.size })
+        entries.push(Entry { ..entry, kind: :move_in, cents: entries.size, anchor: 30 })
+        entries.push(Entry {
+          ..entry,
+          kind: :transfer,
+          to_unit: units[1 - at],
+          cents: entries.size,
+        })
+      }
+    }
+  }
+
+  entries
+}
+
+fn expect_as_model(days: [ModelDay], entries: [Entry]) {
+  file = model.file_of(days, entries)
+  expected = model.accounts_of(days, entries) catch refusal {
+    // With two tenants there is one message. The file is compared so that a failure shows it.
+    expect (file, played(file.lines()[1..])) == (file, "{refusal.line}: {refusal.messages[0]}")
+    return
+  }
+
+  found = tenants_in(rows.read(file)).map(tenant => as_account(tenant, days))
+  expect (file, found) == (file, expected)
+}
+
+test "any three rows are played or refused as the model has it" {
+  // October 30 and 31, and November 1.
+  days = copy model.days_around(2024)[29..32]
+  ann = Entry { day: 0, tenant: "Ann", kind: :move_in, unit: "a", cents: 100 }
+  bo = Entry { day: 0, tenant: "Bo", kind: :move_in, unit: "b", cents: 200, anchor: 5 }
+  earlier = copy [ann, bo][..each(0..3)]
+  entries = possible_entries()
+  for first in entries {
+    for second in entries {
+      for third in entries { expect_as_model(days, earlier + [first, second, third]) }
+    }
+  }
 }

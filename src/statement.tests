@@ -1,78 +1,8 @@
-// Compares the printed statement with a model that walks the calendar a day at a time, as a clerk
-// might. The model shares no code with the program, and doesn't use the library's dates.
+// Compares one tenant's printed table with the model's.
 import ./helpers { day, header }
 import ./ledger
+import ./model { Holding, days_around, dollars, model_table }
 import ./rows
-
-data ModelDay { text: Text, day: Int, ends_month: Bool }
-
-// Every day from October of the year before to the end of the year after.
-fn days_around(middle: Int) -> List<ModelDay> {
-  var days = List<ModelDay>()
-  for year in middle - 1..=middle + 1 {
-    is_leap = year % 4 == 0 and (year % 100 != 0 or year % 400 == 0)
-    for at, length in [31, if is_leap { 29 } else { 28 }, 31, 30, 31, 30, 31, 31, 30, 31, 30, 31] {
-      if year < middle and at < 9 { continue }
-      for number in 1..=length {
-        text = "{year}-{(at + 1).zero_pad(2)}-{number.zero_pad(2)}"
-        days.push(ModelDay { text, day: number, ends_month: number == length })
-      }
-    }
-  }
-
-  days
-}
-
-// `came` and `went` are positions among the days.
-data Holding {
-  unit: Text,
-  cents: Int,
-  came: Int,
-  came_by: Text,
-  went: Int = 9999,
-  went_by: Text = "",
-}
-
-fn dollars(cents: Int) -> Text {
-  "{if cents < 0 { "-" } else { "" }}{cents.abs() / 100}.{(cents.abs() % 100).zero_pad(2)}"
-}
-
-// Returns the lines of one tenant's table below its headings, with single spaces between words.
-fn model_table(days: [ModelDay], anchor: Int, holdings: [Holding], through: Int) -> List<Text> {
-  var due_days = List<Int>(), table_lines = List<Text>(), tenant_total = 0
-  for at, each in days {
-    if each.day == anchor or (each.ends_month and each.day < anchor) { due_days.push(at) }
-  }
-
-  for at, start in due_days {
-    if start > through { break }
-    end = due_days[at + 1]
-    var lines = List<Text>(), total = 0
-    for today in start..end {
-      for holding in holdings {
-        had = today > start and holding.came < today <= holding.went
-        has = holding.came <= today < holding.went
-        if had == has { continue }
-
-        exact = holding.cents * (end - today)
-        price = exact / (end - start) + if exact % (end - start) * 2 >= end - start { 1 } else { 0 }
-        amount = if has { price } else { -price }
-        cause = if holding.came == today { holding.came_by } else { "Rent" }
-        item = if has { "{cause} charge" } else { "{holding.went_by} credit" }
-        share = "{end - today}/{end - start} {dollars(holding.cents)}"
-        lines.push("{item} {holding.unit} {days[today].text} {share} {dollars(amount)}")
-        total += amount
-      }
-    }
-
-    if lines.is_empty() { continue }
-    lines[0] = "{days[start].text} to {days[end - 1].text} {lines[0]}"
-    table_lines.append(lines + ["Period total {dollars(total)}"])
-    tenant_total += total
-  }
-
-  table_lines + ["Tenant total {dollars(tenant_total)}"]
-}
 
 fn printed_table(file: Str, through: Str) -> List<Text> {
   var output = List<u8>()
