@@ -2,6 +2,8 @@
 import tasks
 import server/scenarios { CommandResult, run_command, start_command }
 import ./helpers { header }
+import ./histories { Slip, Steps }
+import ./model { Entry, Year }
 
 const example: [u8] = embed "../examples/tenants.csv"
 const example_statement: [u8] = embed "../examples/tenants.txt"
@@ -76,5 +78,57 @@ test "damaged input is billed or refused, and never hangs or panics" (
     var printed = 0
     statement.write(tenants, helpers.day("2024-12-31"), piece => printed += piece.size)
     printed
+  })
+}
+
+// `through` is a position among the model's days.
+fn expect_as_model(year: Year, entries: [Entry], through: Int?) {
+  days = model.days_around(year)
+  option = through.map(at => " --through {days[at].text}") else ""
+  ran = run_command("-{option}", input: model.file_of(days, entries))
+  latest = entries.map(entry => entry.day).max() else {
+    expect ran == refusal(1, "line 1: there are no rows below the header")
+    return
+  }
+
+  accounts = model.accounts_of(days, entries) catch e {
+    expect e.messages.map(message => refusal(1, "line {e.line}: {message}")).has(ran)
+    return
+  }
+
+  expect ran.exit_code == 0 and ran.stderr == ""
+  last = through else latest
+  lines = ran.stdout.lines().map(line => line.words().list().join(" "))
+  expect lines[0] == "Rent for the billing periods that begin on or before {days[last].text}"
+  last_choice = lines.find_where(line => line.starts_with("Move-outs:")) else panic("no choices")
+  expect lines[last_choice + 2..] == model.statement_of(days, accounts, last)
+}
+
+// From before a history's first period until after its last row.
+type Through = Int where 50 <= it <= 780
+
+test "a business's whole statement matches the model" (year: Year, steps: Steps, through: Through)
+    with scenarios {
+  entries = histories.entries_for(steps)
+  expect model.accounts_of(model.days_around(year), entries) succeeds
+  with_tool(() => {
+    expect_as_model(year, entries, none)
+    expect_as_model(year, entries, through)
+  })
+}
+
+test "a slip in any row is refused or billed as the model has it" (
+  year: Year,
+  steps: Steps,
+  slip: Slip,
+  through: Through?,
+) with scenarios {
+  entries = histories.entries_for(steps)
+  with_tool(() => {
+    for at in 0..entries.size {
+      var slipped = copy entries
+      histories.make_slip(edit slipped, at, slip)
+      expect_as_model(year, slipped, through)
+    }
   })
 }

@@ -2,6 +2,7 @@
 // program, and doesn't use the library's dates.
 import ./helpers { header }
 
+pub type Year = Int where 2023 <= it <= 2024 or it == 2100
 pub data ModelDay { text: Text, day: Int, ends_month: Bool }
 
 // Every day from October of the year before to the end of the year after.
@@ -35,8 +36,10 @@ pub fn dollars(cents: Int) -> Text {
   "{if cents < 0 { "-" } else { "" }}{cents.abs() / 100}.{(cents.abs() % 100).zero_pad(2)}"
 }
 
-// Returns the lines of one tenant's table below its headings, with single spaces between words.
-pub fn model_table(days: [ModelDay], anchor: Int, holdings: [Holding], through: Int) -> List<Text> {
+// One tenant's table below its headings, with single spaces between words, and its total.
+pub data Table { lines: List<Text>, cents: Int }
+
+pub fn model_table(days: [ModelDay], anchor: Int, holdings: [Holding], through: Int) -> Table {
   var due_days = List<Int>(), table_lines = List<Text>(), tenant_total = 0
   for at, each in days {
     if each.day == anchor or (each.ends_month and each.day < anchor) { due_days.push(at) }
@@ -69,7 +72,7 @@ pub fn model_table(days: [ModelDay], anchor: Int, holdings: [Holding], through: 
     tenant_total += total
   }
 
-  table_lines + ["Tenant total {dollars(tenant_total)}"]
+  Table { lines: table_lines + ["Tenant total {dollars(tenant_total)}"], cents: tenant_total }
 }
 
 pub type Kind = move_in | transfer | move_out
@@ -92,8 +95,8 @@ pub fn file_of(days: [ModelDay], entries: [Entry]) -> Text {
     file += "{days[entry.day].text},{entry.tenant},"
     file += match entry.kind {
       :move_in => "move-in,{entry.unit},,{rent},{anchor}\n"
-      :transfer => "transfer,{entry.unit},{entry.to_unit},{rent},\n"
-      :move_out => "move-out,{entry.unit},,,\n"
+      :transfer => "transfer,{entry.unit},{entry.to_unit},{rent},{anchor}\n"
+      :move_out => "move-out,{entry.unit},,,{anchor}\n"
     }
   }
 
@@ -113,6 +116,13 @@ fn Account.holding_of(self, unit: Str) -> Int? {
 
 // Returns the accounts in the order that they were opened, or fails with the first Refusal.
 pub fn accounts_of(days: [ModelDay], entries: [Entry]) -> List<Account> {
+  for at, entry in entries {
+    if entry.kind != :move_in and entry.anchor is not none {
+      event = entry.kind.name.replace("_", "-")
+      fail Refusal { line: at + 2, messages: ["anchor has to be blank for a {event}"] }
+    }
+  }
+
   var accounts = List<Account>()
   for today, date in days {
     for at, entry in entries {
@@ -172,4 +182,24 @@ fn post(edit accounts: List<Account>, entry: Entry, date: ModelDay) -> Text? {
   }
 
   none
+}
+
+// Returns the statement's lines from the first tenant on, with single spaces between words.
+pub fn statement_of(days: [ModelDay], accounts: [Account], through: Int) -> List<Text> {
+  var lines = List<Text>(), cents = 0
+  for account in accounts {
+    billed = model_table(days, account.anchor, account.holdings, through)
+    lines.push("{account.name}, anchor day {account.anchor}")
+    if billed.lines.size == 1 {
+      lines.push("Nothing to bill.")
+    } else {
+      lines.push("Period Item Unit From Days Rent Amount")
+      lines.extend(billed.lines)
+    }
+
+    lines.push("")
+    cents += billed.cents
+  }
+
+  lines + ["Total for all tenants: {dollars(cents)}"]
 }

@@ -1,7 +1,7 @@
 // Compares one tenant's printed table with the model's.
 import ./helpers { day, header }
 import ./ledger
-import ./model { Holding, days_around, dollars, model_table }
+import ./model { Holding, Year, days_around, dollars, model_table }
 import ./rows
 
 fn printed_table(file: Str, through: Str) -> List<Text> {
@@ -15,7 +15,6 @@ fn printed_table(file: Str, through: Str) -> List<Text> {
 type Unit = a | b | c
 type Cents = Int where 0 <= it <= 50_000
 type Wait = Int where 0 <= it <= 35
-type Year = Int where 2023 <= it <= 2024 or it == 2100
 type AnchorDay = Int where 1 <= it <= 31
 
 // A step moves in to `unit` if it's free. Otherwise it transfers to `to` if that's free, and
@@ -59,7 +58,7 @@ test "the statement matches a day-by-day model" (
   }
 
   // A tenant who left on the day that they came has no table.
-  expected = model_table(days, anchor, holdings, today + 40)
+  expected = model_table(days, anchor, holdings, today + 40).lines
   if expected.size > 1 {
     expect printed_table(file, days[today + 40].text) == expected
   }
