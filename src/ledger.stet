@@ -1,4 +1,7 @@
 // Plays the rows in order of date, to find each tenant's stays.
+part proofs/ledger
+
+import time { Date }
 import unicode
 import ./calendar { Anchor }
 import ./rows { Mistake, Row }
@@ -16,33 +19,123 @@ type Ledger {
   occupants: Map<NameKey, Map<NameKey, Size>> = Map(),
 }
 
-// Returns the tenants in the order that they first moved in. Rows of the same date are played in
-// the order of the file.
-pub fn tenants_in(take all_rows: List<Row>) -> List<Tenant> {
-  all_rows.sort_by(row => row.date)
-  var ledger = Ledger {}
-  for same_day in all_rows.chunks_by(row => row.date) {
-    for row in same_day { ledger.play(row) }
+spec fn has_key(name: Str, key: NameKey) -> Bool { key_of(name) returns _ and key_of(name) == key }
 
-    // This waits for the day's end, so that tenants can swap units or hand one over in any order.
-    for row in reverse same_day { ledger.refuse_shared_unit(row) }
+spec fn enters(row: Row, unit: NameKey) -> Bool {
+  match row.action {
+    :move_in(_, _) => has_key(row.unit, unit)
+    :transfer(to_unit, _) => has_key(to_unit, unit)
+    :move_out => false
   }
-
-  ledger.tenants.values()
 }
 
-fn Ledger.play(edit self, row: Row) {
-  match row.action {
-    :move_in(rent, anchor) => @move_in(row, rent, anchor)
-    :transfer(to_unit, rent) => @transfer(row, to_unit, rent)
-    :move_out => {
-      at = @vacate(row)
-      @tenant_of(row).move_out(at, row.date)
+spec fn leaves(row: Row, unit: NameKey) -> Bool {
+  row.action is not :move_in(_, _) and has_key(row.unit, unit)
+}
+
+// 1 if the row has put the tenant in the unit by that day, and -1 if it has taken them out.
+spec fn change(row: Row, who: NameKey, unit: NameKey, day: Date) -> Int {
+  if day < row.date or not has_key(row.tenant, who) { return 0 }
+  Int(enters(row, unit)) - Int(leaves(row, unit))
+}
+
+// How many of the tenant's stays have them in the unit on that day.
+spec fn stays_in(tenant: Tenant, unit: NameKey, day: Date) -> Int {
+  tenant.stays.count(stay => has_key(stay.unit, unit) and stay.occupies(day))
+}
+
+spec fn has_the_units_of(tenant: Tenant, all_rows: [Row]) -> Bool {
+  every who: NameKey {
+    every unit: NameKey {
+      every day: Date {
+        if has_key(tenant.name, who) {
+          stays_in(tenant, unit, day) == all_rows.sum(row => change(row, who, unit, day))
+        }
+      }
     }
   }
 }
 
+// Returns the tenants in the order that they first moved in. Rows of the same date are played in
+// the order of the file.
+pub fn tenants_in(take all_rows: List<Row>) -> List<Tenant> {
+  // Everyone who has a row is listed, once.
+  claim if succeeds {
+    every row in old all_rows {
+      every who: NameKey {
+        if has_key(row.tenant, who) {
+          any tenant in result { has_key(tenant.name, who) }
+        }
+      }
+    }
+  }
+
+  claim if succeeds {
+    every later in 0..result.size {
+      every earlier in 0..later { key_of(result[earlier].name) != key_of(result[later].name) }
+    }
+  }
+
+  // On any day, a tenant has the units that their rows up to that day have entered and not left.
+  claim if succeeds {
+    every tenant in result { has_the_units_of(tenant, old all_rows) }
+  }
+
+  all_rows.sort_by(row => row.date)
+  days = all_rows.chunks_by(row => row.date)
+  proof days_are_in_order(all_rows)
+
+  var ledger = Ledger {}
+  for at, same_day in days {
+    invariant every ahead in at..days.size { ledger.is_sound(days[ahead][0].date) }
+    invariant ledger.has_played(days[..at].flat_map(each => each))
+
+    ledger.play_day(same_day, proof_only(days[..at].flat_map(each => each)))
+  }
+
+  prove ledger.has_played(all_rows)
+  prove ledger.has_played(old all_rows)
+  ledger.tenants.values()
+}
+
+fn Ledger.play_day(edit self, same_day: [Row], earlier: ProofOnly<[Row]>) {
+  proved require same_day.size > 0, every row in same_day { row.date == same_day[0].date }
+  proved require @is_sound(same_day[0].date), @has_played(earlier)
+  claim if succeeds { @is_sound(same_day[0].date) }
+  claim if succeeds { @has_played(earlier + same_day) }
+
+  for at, row in same_day {
+    invariant @is_sound(same_day[0].date)
+    invariant @has_played(earlier + same_day[..at])
+
+    spec before = self
+    @play(row)
+    proof one_more_row(before, self, earlier + same_day[..at], row)
+    prove earlier + same_day[..at + 1] == earlier + same_day[..at] + [row]
+  }
+
+  // This waits for the day's end, so that tenants can swap units or hand one over in any order.
+  for row in reverse same_day { @refuse_shared_unit(row) }
+}
+
+fn Ledger.play(edit self, row: Row) {
+  proved require @is_sound(row.date)
+  claim if succeeds { @is_sound(row.date) }
+  claim if succeeds { @follows(old self, row) }
+
+  match row.action {
+    :move_in(rent, anchor) => @move_in(row, rent, anchor)
+    :transfer(to_unit, rent) => @transfer(row, to_unit, rent)
+    :move_out => @move_out(row)
+  }
+}
+
 fn Ledger.move_in(edit self, row: Row, rent: Rent, anchor: Anchor?) {
+  proved require row.action == :move_in(rent, anchor)
+  proved require @is_sound(row.date)
+  claim if succeeds { @is_sound(row.date) }
+  claim if succeeds { @follows(old self, row) }
+
   edit tenant =
     @tenants.get_or_insert(key_of(row.tenant), Tenant(row.tenant, anchor else row.date.day))
   if anchor is some(day) and day != tenant.anchor {
@@ -54,6 +147,11 @@ fn Ledger.move_in(edit self, row: Row, rent: Rent, anchor: Anchor?) {
 }
 
 fn Ledger.transfer(edit self, row: Row, to_unit: Str, rent: Rent) {
+  proved require row.action == :transfer(to_unit, rent)
+  proved require @is_sound(row.date)
+  claim if succeeds { @is_sound(row.date) }
+  claim if succeeds { @follows(old self, row) }
+
   if key_of(to_unit) == key_of(row.unit) {
     fail row.mistake("a transfer needs two different units")
   }
@@ -61,6 +159,16 @@ fn Ledger.transfer(edit self, row: Row, to_unit: Str, rent: Rent) {
   old_stay = @vacate(row)
   new_stay = @tenant_of(row).transfer(old_stay, to_unit, rent, row.date)
   @occupy(row, to_unit, new_stay)
+}
+
+fn Ledger.move_out(edit self, row: Row) {
+  proved require row.action is :move_out
+  proved require @is_sound(row.date)
+  claim if succeeds { @is_sound(row.date) }
+  claim if succeeds { @follows(old self, row) }
+
+  at = @vacate(row)
+  @tenant_of(row).move_out(at, row.date)
 }
 
 fn Ledger.occupy(edit self, row: Row, unit: Str, stay: Size) {

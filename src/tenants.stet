@@ -31,7 +31,7 @@ pub spec fn Tenant.owes(self, period: Period) -> Int {
 pub spec fn Tenant.units_on(self, day: Date) -> Int { @stays.count(stay => stay.occupies(day)) }
 
 // Whether the stay at this position is still going on, and had begun by the date.
-fn Tenant.can_leave(self, at: Size, date: Date) -> Bool {
+pub fn Tenant.can_leave(self, at: Size, date: Date) -> Bool {
   at < @stays.size and @stays[at].departure is none and @stays[at].arrival.date <= date
 }
 
