@@ -81,6 +81,13 @@ pub fn tenants_in(take all_rows: List<Row>) -> List<Tenant> {
     every tenant in result { has_the_units_of(tenant, old all_rows) }
   }
 
+  // No unit is paid for twice on one day, whether by one tenant or by two.
+  claim if succeeds {
+    every unit: NameKey {
+      every day: Date { result.sum(tenant => stays_in(tenant, unit, day)) <= 1 }
+    }
+  }
+
   all_rows.sort_by(row => row.date)
   days = all_rows.chunks_by(row => row.date)
   proof days_are_in_order(all_rows)
@@ -88,6 +95,7 @@ pub fn tenants_in(take all_rows: List<Row>) -> List<Tenant> {
   var ledger = Ledger {}
   for at, same_day in days {
     invariant every ahead in at..days.size { ledger.is_sound(days[ahead][0].date) }
+    invariant ledger.lets_each_unit_once()
     invariant ledger.has_played(days[..at].flat_map(each => each))
 
     ledger.play_day(same_day, proof_only(days[..at].flat_map(each => each)))
@@ -95,17 +103,28 @@ pub fn tenants_in(take all_rows: List<Row>) -> List<Tenant> {
 
   prove ledger.has_played(all_rows)
   prove ledger.has_played(old all_rows)
+  prove every unit: NameKey {
+    every day: Date {
+      ledger.tenants.values().sum(tenant => stays_in(tenant, unit, day)) <= 1
+    }
+  } by {
+    one_stay_at_most(ledger, unit, day)
+  }
+
   ledger.tenants.values()
 }
 
 fn Ledger.play_day(edit self, same_day: [Row], earlier: ProofOnly<[Row]>) {
   proved require same_day.size > 0, every row in same_day { row.date == same_day[0].date }
-  proved require @is_sound(same_day[0].date), @has_played(earlier)
+  proved require @is_sound(same_day[0].date), @has_played(earlier), @lets_each_unit_once()
+  claim if succeeds { @lets_each_unit_once() }
   claim if succeeds { @is_sound(same_day[0].date) }
   claim if succeeds { @has_played(earlier + same_day) }
 
   for at, row in same_day {
     invariant @is_sound(same_day[0].date)
+    invariant @has_the_past_of(old self, same_day[0].date)
+    invariant @only_adds(old self, same_day[..at])
     invariant @has_played(earlier + same_day[..at])
 
     spec before = self
@@ -115,7 +134,13 @@ fn Ledger.play_day(edit self, same_day: [Row], earlier: ProofOnly<[Row]>) {
   }
 
   // This waits for the day's end, so that tenants can swap units or hand one over in any order.
-  for row in reverse same_day { @refuse_shared_unit(row) }
+  for at, row in reverse same_day {
+    invariant every checked in same_day[at..] { @is_alone_after(checked) }
+
+    @refuse_shared_unit(row)
+  }
+
+  proof checking_arrivals_is_enough(old self, self, same_day, same_day[0].date)
 }
 
 fn Ledger.play(edit self, row: Row) {
@@ -132,8 +157,8 @@ fn Ledger.play(edit self, row: Row) {
 
 fn Ledger.move_in(edit self, row: Row, rent: Rent, anchor: Anchor?) {
   proved require row.action == :move_in(rent, anchor)
-  proved require @is_sound(row.date)
-  claim if succeeds { @is_sound(row.date) }
+  proved require @lists_open_stays(row.date)
+  claim if succeeds { @lists_open_stays(row.date) }
   claim if succeeds { @follows(old self, row) }
 
   edit tenant =
@@ -148,8 +173,8 @@ fn Ledger.move_in(edit self, row: Row, rent: Rent, anchor: Anchor?) {
 
 fn Ledger.transfer(edit self, row: Row, to_unit: Str, rent: Rent) {
   proved require row.action == :transfer(to_unit, rent)
-  proved require @is_sound(row.date)
-  claim if succeeds { @is_sound(row.date) }
+  proved require @lists_open_stays(row.date)
+  claim if succeeds { @lists_open_stays(row.date) }
   claim if succeeds { @follows(old self, row) }
 
   if key_of(to_unit) == key_of(row.unit) {
@@ -157,14 +182,23 @@ fn Ledger.transfer(edit self, row: Row, to_unit: Str, rent: Rent) {
   }
 
   old_stay = @vacate(row)
+  spec who = key_of(row.tenant)
+  spec before = @tenants[who]
   new_stay = @tenant_of(row).transfer(old_stay, to_unit, rent, row.date)
+  prove every unit: NameKey {
+    every day: Date {
+      stays_in(@tenants[who], unit, day)
+        == stays_in(before, unit, day) + change(row, who, unit, day)
+    }
+  }
+
   @occupy(row, to_unit, new_stay)
 }
 
 fn Ledger.move_out(edit self, row: Row) {
   proved require row.action is :move_out
-  proved require @is_sound(row.date)
-  claim if succeeds { @is_sound(row.date) }
+  proved require @lists_open_stays(row.date)
+  claim if succeeds { @lists_open_stays(row.date) }
   claim if succeeds { @follows(old self, row) }
 
   at = @vacate(row)
@@ -172,6 +206,10 @@ fn Ledger.move_out(edit self, row: Row) {
 }
 
 fn Ledger.occupy(edit self, row: Row, unit: Str, stay: Size) {
+  spec who = key_of(row.tenant)
+  claim succeeds == ((old self).position(who, key_of(unit)) is none)
+  claim if succeeds { @only_relists(old self, who, key_of(unit), stay) }
+
   edit occupants = @occupants.get_or_insert(key_of(unit), Map())
   tenant = key_of(row.tenant)
   if occupants.has(tenant) {
@@ -183,6 +221,13 @@ fn Ledger.occupy(edit self, row: Row, unit: Str, stay: Size) {
 
 // Takes the row's tenant out of its unit, and returns the position of their stay there.
 fn Ledger.vacate(edit self, row: Row) -> Size {
+  spec who = key_of(row.tenant)
+  spec stay = (old self).position(who, key_of(row.unit))
+  claim succeeds == (stay is not none)
+  claim if succeeds {
+    result == stay and @only_relists(old self, who, key_of(row.unit), none)
+  }
+
   edit occupants = @occupants.get_or_insert(key_of(row.unit), Map())
   occupants.swap_remove(key_of(row.tenant))
     else fail row.mistake("{row.tenant} isn't in unit {row.unit} on {row.date}")
@@ -190,6 +235,8 @@ fn Ledger.vacate(edit self, row: Row) -> Size {
 
 // Fails if the row put its tenant in a unit that someone else still has, as both would pay for it.
 fn Ledger.refuse_shared_unit(self, row: Row) {
+  claim succeeds == @is_alone_after(row)
+
   unit = match row.action {
     :move_in(_, _) => row.unit
     :transfer(to_unit, _) => to_unit

@@ -14,8 +14,19 @@ spec fn Ledger.held(self, who: NameKey, unit: NameKey, day: Date) -> Int {
   if @tenants.get(who) is some(tenant) { stays_in(tenant, unit, day) } else { 0 }
 }
 
-// Whether `occupants` only points at stays in the right unit, which could be left on the date.
+// Whether `occupants` and the stays agree, so that a row of this date can be played.
 spec fn Ledger.is_sound(self, date: Date) -> Bool {
+  @lists_open_stays(date) and every who: NameKey {
+    every unit: NameKey {
+      every day: Date {
+        if day >= date { @held(who, unit, day) == @listed(who, unit) }
+      }
+    }
+  }
+}
+
+// Whether `occupants` only points at stays in the right unit, which could be left on the date.
+spec fn Ledger.lists_open_stays(self, date: Date) -> Bool {
   every who: NameKey {
     every unit: NameKey {
       if @position(who, unit) is some(at) {
@@ -23,6 +34,22 @@ spec fn Ledger.is_sound(self, date: Date) -> Bool {
           and tenant.can_leave(at, date)
           and has_key(tenant.stays[at].unit, unit)
       }
+    }
+  }
+}
+
+// Whether all that has changed is one tenant's entry in `occupants` for one unit.
+spec fn Ledger.only_relists(
+  self,
+  before: Ledger,
+  tenant: NameKey,
+  place: NameKey,
+  stay: Size?,
+) -> Bool {
+  identical(@tenants, before.tenants) and every who: NameKey {
+    every unit: NameKey {
+      @position(who, unit)
+        == if who == tenant and unit == place { stay } else { before.position(who, unit) }
     }
   }
 }
@@ -83,4 +110,82 @@ proof fn days_are_in_order(sorted: [Row]) {
   }
 
   if sorted.size > 0 { days_are_in_order(sorted[days[0].size..]) }
+}
+
+spec fn Ledger.lets_each_unit_once(self) -> Bool {
+  every unit: NameKey {
+    every day: Date {
+      every who: NameKey {
+        @held(who, unit, day) <= 1 and every other: NameKey {
+          other == who or @held(who, unit, day) == 0 or @held(other, unit, day) == 0
+        }
+      }
+    }
+  }
+}
+
+spec fn Ledger.has_the_past_of(self, before: Ledger, today: Date) -> Bool {
+  every who: NameKey {
+    every unit: NameKey {
+      every day: Date {
+        if day < today { @held(who, unit, day) == before.held(who, unit, day) }
+      }
+    }
+  }
+}
+
+// Whether everyone who is in a unit was in it before, or was put there by one of the rows.
+spec fn Ledger.only_adds(self, before: Ledger, played: [Row]) -> Bool {
+  every who: NameKey {
+    every unit: NameKey {
+      @listed(who, unit) <= before.listed(who, unit)
+        or any row in played { has_key(row.tenant, who) and enters(row, unit) }
+    }
+  }
+}
+
+// Whether the row's tenant has the unit that they entered to themselves, if they're still in it.
+spec fn Ledger.is_alone_after(self, row: Row) -> Bool {
+  every who: NameKey {
+    every unit: NameKey {
+      if has_key(row.tenant, who) and enters(row, unit) and @listed(who, unit) == 1 {
+        every other: NameKey { other == who or @listed(other, unit) == 0 }
+      }
+    }
+  }
+}
+
+// A unit can only come to be shared by someone's entering it.
+proof fn checking_arrivals_is_enough(before: Ledger, after: Ledger, played: [Row], today: Date) {
+  require before.is_sound(today), before.lets_each_unit_once()
+  require after.is_sound(today), after.has_the_past_of(before, today)
+  require after.only_adds(before, played), every row in played { after.is_alone_after(row) }
+  claim after.lets_each_unit_once()
+
+  prove every who: NameKey {
+    every unit: NameKey { before.listed(who, unit) == before.held(who, unit, today) }
+  }
+}
+
+proof fn one_stay_at_most(ledger: Ledger, unit: NameKey, day: Date) {
+  require ledger.lets_each_unit_once()
+  claim ledger.tenants.values().sum(tenant => stays_in(tenant, unit, day)) <= 1
+
+  spec entries = ledger.tenants.entry_list()
+  prove every entry in entries {
+    stays_in(entry.value, unit, day) == ledger.held(entry.key, unit, day)
+  }
+
+  sum_of_one_holder(ledger.tenants.values(), unit, day)
+}
+
+proof fn sum_of_one_holder(everyone: [Tenant], unit: NameKey, day: Date) {
+  require every tenant in everyone { stays_in(tenant, unit, day) <= 1 }
+  require every later in 0..everyone.size {
+    every earlier in 0..later {
+      stays_in(everyone[earlier], unit, day) == 0 or stays_in(everyone[later], unit, day) == 0
+    }
+  }
+
+  claim everyone.sum(tenant => stays_in(tenant, unit, day)) <= 1
 }
