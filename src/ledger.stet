@@ -5,7 +5,7 @@ import time { Date }
 import unicode
 import ./calendar { Anchor }
 import ./rows { Mistake, Row }
-import ./stays { Rent }
+import ./stays { Move, Rent, Stay }
 import ./tenants { Tenant }
 
 // Names are compared by this key, so "ann lee" and "Ann Lee" are one tenant.
@@ -56,6 +56,48 @@ spec fn has_the_units_of(tenant: Tenant, all_rows: [Row]) -> Bool {
   }
 }
 
+// How a stay begins.
+spec data Start { unit: Text, rent: Rent, arrival: Move }
+
+spec fn begins(row: Row, start: Start) -> Bool {
+  row.date == start.arrival.date and match row.action {
+    :move_in(rent, _) =>
+      start.arrival.event == :move_in and start.unit == row.unit and start.rent == rent
+    :transfer(to_unit, rent) =>
+      start.arrival.event == :transfer and start.unit == to_unit and start.rent == rent
+    :move_out => false
+  }
+}
+
+spec fn ends(row: Row, unit: NameKey, departure: Move) -> Bool {
+  leaves(row, unit)
+    and departure.date == row.date
+    and departure.event == if row.action is :move_out { :move_out } else { :transfer }
+}
+
+spec fn stays_begun(tenant: Tenant, start: Start) -> Int {
+  tenant.stays.count(
+    stay => stay.unit == start.unit and stay.rent == start.rent and stay.arrival == start.arrival
+  )
+}
+
+spec fn stays_ended(tenant: Tenant, unit: NameKey, departure: Move) -> Int {
+  tenant.stays.count(stay => has_key(stay.unit, unit) and stay.departure == departure)
+}
+
+spec fn has_the_moves_of(tenant: Tenant, who: NameKey, all_rows: [Row]) -> Bool {
+  (every start: Start {
+    stays_begun(tenant, start)
+      == all_rows.count(row => has_key(row.tenant, who) and begins(row, start))
+  })
+    and every unit: NameKey {
+      every departure: Move {
+        stays_ended(tenant, unit, departure)
+          == all_rows.count(row => has_key(row.tenant, who) and ends(row, unit, departure))
+      }
+    }
+}
+
 // Returns the tenants in the order that they first moved in. Rows of the same date are played in
 // the order of the file.
 pub fn tenants_in(take all_rows: List<Row>) -> List<Tenant> {
@@ -79,6 +121,16 @@ pub fn tenants_in(take all_rows: List<Row>) -> List<Tenant> {
   // On any day, a tenant has the units that their rows up to that day have entered and not left.
   claim if succeeds {
     every tenant in result { has_the_units_of(tenant, old all_rows) }
+  }
+
+  // Each move-in or transfer begins one stay, with its own unit, rent and date, and each transfer
+  // or move-out ends one. Nothing else begins or ends a stay.
+  claim if succeeds {
+    every tenant in result {
+      every who: NameKey {
+        if has_key(tenant.name, who) { has_the_moves_of(tenant, who, old all_rows) }
+      }
+    }
   }
 
   // No unit is paid for twice on one day, whether by one tenant or by two.
@@ -147,6 +199,7 @@ fn Ledger.play(edit self, row: Row) {
   proved require @is_sound(row.date)
   claim if succeeds { @is_sound(row.date) }
   claim if succeeds { @follows(old self, row) }
+  claim if succeeds { @records(old self, row) }
 
   match row.action {
     :move_in(rent, anchor) => @move_in(row, rent, anchor)
@@ -160,6 +213,7 @@ fn Ledger.move_in(edit self, row: Row, rent: Rent, anchor: Anchor?) {
   proved require @lists_open_stays(row.date)
   claim if succeeds { @lists_open_stays(row.date) }
   claim if succeeds { @follows(old self, row) }
+  claim if succeeds { @records(old self, row) }
 
   edit tenant =
     @tenants.get_or_insert(key_of(row.tenant), Tenant(row.tenant, anchor else row.date.day))
@@ -176,6 +230,7 @@ fn Ledger.transfer(edit self, row: Row, to_unit: Str, rent: Rent) {
   proved require @lists_open_stays(row.date)
   claim if succeeds { @lists_open_stays(row.date) }
   claim if succeeds { @follows(old self, row) }
+  claim if succeeds { @records(old self, row) }
 
   if key_of(to_unit) == key_of(row.unit) {
     fail row.mistake("a transfer needs two different units")
@@ -185,13 +240,7 @@ fn Ledger.transfer(edit self, row: Row, to_unit: Str, rent: Rent) {
   spec who = key_of(row.tenant)
   spec before = @tenants[who]
   new_stay = @tenant_of(row).transfer(old_stay, to_unit, rent, row.date)
-  prove every unit: NameKey {
-    every day: Date {
-      stays_in(@tenants[who], unit, day)
-        == stays_in(before, unit, day) + change(row, who, unit, day)
-    }
-  }
-
+  proof counts_after_transfer(before, @tenants[who], old_stay, row)
   @occupy(row, to_unit, new_stay)
 }
 
@@ -200,6 +249,7 @@ fn Ledger.move_out(edit self, row: Row) {
   proved require @lists_open_stays(row.date)
   claim if succeeds { @lists_open_stays(row.date) }
   claim if succeeds { @follows(old self, row) }
+  claim if succeeds { @records(old self, row) }
 
   at = @vacate(row)
   @tenant_of(row).move_out(at, row.date)

@@ -36,7 +36,7 @@ pub fn Tenant.can_leave(self, at: Size, date: Date) -> Bool {
 }
 
 // The same stays, except that the one at this position has ended.
-spec fn ending(before: [Stay], at: Size, departure: Move) -> [Stay] {
+pub spec fn ending(before: [Stay], at: Size, departure: Move) -> [Stay] {
   require at < before.size, before[at].arrival.date <= departure.date
 
   before.with_item_at(at, Stay { ..before[at], departure })

@@ -68,6 +68,43 @@ spec fn Ledger.follows(self, before: Ledger, row: Row) -> Bool {
   }
 }
 
+spec fn Ledger.begun(self, who: NameKey, start: Start) -> Int {
+  if @tenants.get(who) is some(tenant) { stays_begun(tenant, start) } else { 0 }
+}
+
+spec fn Ledger.ended(self, who: NameKey, unit: NameKey, departure: Move) -> Int {
+  if @tenants.get(who) is some(tenant) { stays_ended(tenant, unit, departure) } else { 0 }
+}
+
+// Whether the stays that the row begins and ends, and no others, have been begun and ended.
+spec fn Ledger.records(self, before: Ledger, row: Row) -> Bool {
+  every who: NameKey {
+    (every start: Start {
+      @begun(who, start)
+        == before.begun(who, start) + Int(has_key(row.tenant, who) and begins(row, start))
+    })
+      and every unit: NameKey {
+        every departure: Move {
+          @ended(who, unit, departure)
+            == before.ended(who, unit, departure)
+              + Int(has_key(row.tenant, who) and ends(row, unit, departure))
+        }
+      }
+  }
+}
+
+spec fn Ledger.has_recorded(self, who: NameKey, played: [Row]) -> Bool {
+  (every start: Start {
+    @begun(who, start) == played.count(row => has_key(row.tenant, who) and begins(row, start))
+  })
+    and every unit: NameKey {
+      every departure: Move {
+        @ended(who, unit, departure)
+          == played.count(row => has_key(row.tenant, who) and ends(row, unit, departure))
+      }
+    }
+}
+
 spec fn Ledger.is_filed_by_name(self, who: NameKey) -> Bool {
   if @tenants.get(who) is some(tenant) { has_key(tenant.name, who) } else { true }
 }
@@ -75,6 +112,7 @@ spec fn Ledger.is_filed_by_name(self, who: NameKey) -> Bool {
 spec fn Ledger.has_played(self, played: [Row]) -> Bool {
   every who: NameKey {
     @is_filed_by_name(who)
+      and @has_recorded(who, played)
       and (every row in played {
         if has_key(row.tenant, who) { @tenants.has(who) }
       })
@@ -86,8 +124,39 @@ spec fn Ledger.has_played(self, played: [Row]) -> Bool {
   }
 }
 
+// A transfer ends one stay and begins another. This is what that does to each count of stays.
+proof fn counts_after_transfer(before: Tenant, after: Tenant, at: Size, row: Row) {
+  spec move = Move { event: :transfer, date: row.date }
+
+  require before.can_leave(at, row.date)
+  require every unit: NameKey {
+    has_key(before.stays[at].unit, unit) == has_key(row.unit, unit)
+  }
+
+  require row.action is :transfer(to_unit, rent)
+    and after.stays
+      == tenants.ending(before.stays, at, move) + [Stay { unit: to_unit, rent, arrival: move }]
+
+  claim every unit: NameKey {
+    every day: Date {
+      stays_in(after, unit, day) - stays_in(before, unit, day)
+        == if day < row.date { 0 } else { Int(enters(row, unit)) - Int(leaves(row, unit)) }
+    }
+  }
+
+  claim every start: Start {
+    stays_begun(after, start) == stays_begun(before, start) + Int(begins(row, start))
+  }
+
+  claim every unit: NameKey {
+    every left: Move {
+      stays_ended(after, unit, left) == stays_ended(before, unit, left) + Int(ends(row, unit, left))
+    }
+  }
+}
+
 proof fn one_more_row(before: Ledger, after: Ledger, played: [Row], row: Row) {
-  require before.has_played(played), after.follows(before, row)
+  require before.has_played(played), after.follows(before, row), after.records(before, row)
   claim after.has_played(played + [row])
 }
 
