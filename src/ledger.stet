@@ -98,6 +98,27 @@ spec fn has_the_moves_of(tenant: Tenant, who: NameKey, all_rows: [Row]) -> Bool 
     }
 }
 
+spec fn allows_anchor(row: Row, anchor: Anchor) -> Bool {
+  if row.action is :move_in(_, some(given)) { given == anchor } else { true }
+}
+
+// Whether the row is a move-in that would give a new tenant this name and anchor.
+spec fn introduces(row: Row, name: Str, anchor: Anchor) -> Bool {
+  row.action is :move_in(_, given) and row.tenant == name and anchor == (given else row.date.day)
+}
+
+spec fn is_anchored_by(tenant: Tenant, who: NameKey, all_rows: [Row]) -> Bool {
+  none_differs = every row in all_rows {
+    if has_key(row.tenant, who) { allows_anchor(row, tenant.anchor) }
+  }
+
+  none_differs and any first in all_rows {
+    introduces(first, tenant.name, tenant.anchor) and every row in all_rows {
+      if has_key(row.tenant, who) { first.date <= row.date }
+    }
+  }
+}
+
 // Returns the tenants in the order that they first moved in. Rows of the same date are played in
 // the order of the file.
 pub fn tenants_in(take all_rows: List<Row>) -> List<Tenant> {
@@ -115,6 +136,15 @@ pub fn tenants_in(take all_rows: List<Row>) -> List<Tenant> {
   claim if succeeds {
     every later in 0..result.size {
       every earlier in 0..later { key_of(result[earlier].name) != key_of(result[later].name) }
+    }
+  }
+
+  // A tenant's anchor comes from a move-in on their earliest date, and no row gives them another.
+  claim if succeeds {
+    every tenant in result {
+      every who: NameKey {
+        if has_key(tenant.name, who) { is_anchored_by(tenant, who, old all_rows) }
+      }
     }
   }
 
@@ -147,28 +177,27 @@ pub fn tenants_in(take all_rows: List<Row>) -> List<Tenant> {
   var ledger = Ledger {}
   for at, same_day in days {
     invariant every ahead in at..days.size { ledger.is_sound(days[ahead][0].date) }
+    invariant every row in days[..at].flat_map(each => each) {
+      every ahead in at..days.size { row.date <= days[ahead][0].date }
+    }
+
+    invariant ledger.has_anchors_from(days[..at].flat_map(each => each))
     invariant ledger.lets_each_unit_once()
     invariant ledger.has_played(days[..at].flat_map(each => each))
 
     ledger.play_day(same_day, proof_only(days[..at].flat_map(each => each)))
   }
 
-  prove ledger.has_played(all_rows)
-  prove ledger.has_played(old all_rows)
-  prove every unit: NameKey {
-    every day: Date {
-      ledger.tenants.values().sum(tenant => stays_in(tenant, unit, day)) <= 1
-    }
-  } by {
-    one_stay_at_most(ledger, unit, day)
-  }
-
+  proof order_does_not_matter(ledger, all_rows, old all_rows)
+  proof from_keys_to_tenants(ledger, old all_rows)
   ledger.tenants.values()
 }
 
 fn Ledger.play_day(edit self, same_day: [Row], earlier: ProofOnly<[Row]>) {
   proved require same_day.size > 0, every row in same_day { row.date == same_day[0].date }
   proved require @is_sound(same_day[0].date), @has_played(earlier), @lets_each_unit_once()
+  proved require @has_anchors_from(earlier), every row in earlier { row.date <= same_day[0].date }
+  claim if succeeds { @has_anchors_from(earlier + same_day) }
   claim if succeeds { @lets_each_unit_once() }
   claim if succeeds { @is_sound(same_day[0].date) }
   claim if succeeds { @has_played(earlier + same_day) }
@@ -178,10 +207,12 @@ fn Ledger.play_day(edit self, same_day: [Row], earlier: ProofOnly<[Row]>) {
     invariant @has_the_past_of(old self, same_day[0].date)
     invariant @only_adds(old self, same_day[..at])
     invariant @has_played(earlier + same_day[..at])
+    invariant @has_anchors_from(earlier + same_day[..at])
 
     spec before = self
     @play(row)
     proof one_more_row(before, self, earlier + same_day[..at], row)
+    proof anchors_after_row(before, self, earlier + same_day[..at], row)
     prove earlier + same_day[..at + 1] == earlier + same_day[..at] + [row]
   }
 
@@ -200,6 +231,7 @@ fn Ledger.play(edit self, row: Row) {
   claim if succeeds { @is_sound(row.date) }
   claim if succeeds { @follows(old self, row) }
   claim if succeeds { @records(old self, row) }
+  claim if succeeds { @keeps_anchors(old self, row) }
 
   match row.action {
     :move_in(rent, anchor) => @move_in(row, rent, anchor)
@@ -214,6 +246,7 @@ fn Ledger.move_in(edit self, row: Row, rent: Rent, anchor: Anchor?) {
   claim if succeeds { @lists_open_stays(row.date) }
   claim if succeeds { @follows(old self, row) }
   claim if succeeds { @records(old self, row) }
+  claim if succeeds { @keeps_anchors(old self, row) }
 
   edit tenant =
     @tenants.get_or_insert(key_of(row.tenant), Tenant(row.tenant, anchor else row.date.day))
@@ -231,6 +264,7 @@ fn Ledger.transfer(edit self, row: Row, to_unit: Str, rent: Rent) {
   claim if succeeds { @lists_open_stays(row.date) }
   claim if succeeds { @follows(old self, row) }
   claim if succeeds { @records(old self, row) }
+  claim if succeeds { @keeps_anchors(old self, row) }
 
   if key_of(to_unit) == key_of(row.unit) {
     fail row.mistake("a transfer needs two different units")
@@ -250,6 +284,7 @@ fn Ledger.move_out(edit self, row: Row) {
   claim if succeeds { @lists_open_stays(row.date) }
   claim if succeeds { @follows(old self, row) }
   claim if succeeds { @records(old self, row) }
+  claim if succeeds { @keeps_anchors(old self, row) }
 
   at = @vacate(row)
   @tenant_of(row).move_out(at, row.date)

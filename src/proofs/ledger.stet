@@ -160,6 +160,36 @@ proof fn one_more_row(before: Ledger, after: Ledger, played: [Row], row: Row) {
   claim after.has_played(played + [row])
 }
 
+// Whether every tenant has the name and anchor that they had, or a new one those of the row.
+spec fn Ledger.keeps_anchors(self, before: Ledger, row: Row) -> Bool {
+  every who: NameKey {
+    if @tenants.get(who) is some(tenant) {
+      if before.tenants.get(who) is some(was) {
+        tenant.name == was.name
+          and tenant.anchor == was.anchor
+          and (not has_key(row.tenant, who) or allows_anchor(row, tenant.anchor))
+      } else {
+        introduces(row, tenant.name, tenant.anchor)
+      }
+    }
+  }
+}
+
+spec fn Ledger.has_anchors_from(self, played: [Row]) -> Bool {
+  every who: NameKey {
+    if @tenants.get(who) is some(tenant) { is_anchored_by(tenant, who, played) }
+  }
+}
+
+proof fn anchors_after_row(before: Ledger, after: Ledger, played: [Row], row: Row) {
+  require before.has_played(played), before.has_anchors_from(played)
+  require after.follows(before, row), after.keeps_anchors(before, row)
+  require every each in played { each.date <= row.date }
+  claim after.has_anchors_from(played + [row])
+
+  prove (played + [row])[played.size] == row
+}
+
 proof fn days_are_in_order(sorted: [Row]) {
   require every later in 0..sorted.size {
     every earlier in 0..later { sorted[earlier].date <= sorted[later].date }
@@ -257,4 +287,39 @@ proof fn sum_of_one_holder(everyone: [Tenant], unit: NameKey, day: Date) {
   }
 
   claim everyone.sum(tenant => stays_in(tenant, unit, day)) <= 1
+}
+
+proof fn order_does_not_matter(ledger: Ledger, sorted: [Row], given: [Row]) {
+  require is_permutation(sorted, given), ledger.has_played(sorted), ledger.has_anchors_from(sorted)
+  claim ledger.has_played(given)
+  claim ledger.has_anchors_from(given)
+}
+
+// What is known of the tenant under each key is known of each tenant in the list.
+proof fn from_keys_to_tenants(ledger: Ledger, played: [Row]) {
+  require ledger.has_played(played), ledger.has_anchors_from(played), ledger.lets_each_unit_once()
+
+  spec everyone = ledger.tenants.values()
+  claim every tenant in everyone {
+    every who: NameKey {
+      if has_key(tenant.name, who) { is_anchored_by(tenant, who, played) }
+    }
+  }
+
+  claim every tenant in everyone {
+    every who: NameKey {
+      if has_key(tenant.name, who) { has_the_moves_of(tenant, who, played) }
+    }
+  }
+
+  claim every tenant in everyone { has_the_units_of(tenant, played) }
+  claim every unit: NameKey {
+    every day: Date { everyone.sum(tenant => stays_in(tenant, unit, day)) <= 1 }
+  } by {
+    one_stay_at_most(ledger, unit, day)
+  }
+
+  prove every who, tenant in ledger.tenants {
+    has_key(tenant.name, who) and has_the_moves_of(tenant, who, played)
+  }
 }
