@@ -1,5 +1,5 @@
 // Plays the rows in order of date, to find each tenant's stays.
-part proofs/ledger
+part ledger/terms, ledger/proofs
 
 import time { Date }
 import unicode
@@ -17,106 +17,6 @@ type Ledger {
   tenants: Map<NameKey, Tenant> = Map(),
   // For each unit, who is in it, and the position of that stay among theirs.
   occupants: Map<NameKey, Map<NameKey, Size>> = Map(),
-}
-
-spec fn has_key(name: Str, key: NameKey) -> Bool { key_of(name) returns _ and key_of(name) == key }
-
-spec fn enters(row: Row, unit: NameKey) -> Bool {
-  match row.action {
-    :move_in(_, _) => has_key(row.unit, unit)
-    :transfer(to_unit, _) => has_key(to_unit, unit)
-    :move_out => false
-  }
-}
-
-spec fn leaves(row: Row, unit: NameKey) -> Bool {
-  row.action is not :move_in(_, _) and has_key(row.unit, unit)
-}
-
-// 1 if the row has put the tenant in the unit by that day, and -1 if it has taken them out.
-spec fn change(row: Row, who: NameKey, unit: NameKey, day: Date) -> Int {
-  if day < row.date or not has_key(row.tenant, who) { return 0 }
-  Int(enters(row, unit)) - Int(leaves(row, unit))
-}
-
-// How many of the tenant's stays have them in the unit on that day.
-spec fn stays_in(tenant: Tenant, unit: NameKey, day: Date) -> Int {
-  tenant.stays.count(stay => has_key(stay.unit, unit) and stay.occupies(day))
-}
-
-spec fn has_the_units_of(tenant: Tenant, all_rows: [Row]) -> Bool {
-  every who: NameKey {
-    every unit: NameKey {
-      every day: Date {
-        if has_key(tenant.name, who) {
-          stays_in(tenant, unit, day) == all_rows.sum(row => change(row, who, unit, day))
-        }
-      }
-    }
-  }
-}
-
-// How a stay begins.
-spec data Start { unit: Text, rent: Rent, arrival: Move }
-
-spec fn begins(row: Row, start: Start) -> Bool {
-  row.date == start.arrival.date and match row.action {
-    :move_in(rent, _) =>
-      start.arrival.event == :move_in and start.unit == row.unit and start.rent == rent
-    :transfer(to_unit, rent) =>
-      start.arrival.event == :transfer and start.unit == to_unit and start.rent == rent
-    :move_out => false
-  }
-}
-
-spec fn ends(row: Row, unit: NameKey, departure: Move) -> Bool {
-  leaves(row, unit)
-    and departure.date == row.date
-    and departure.event == if row.action is :move_out { :move_out } else { :transfer }
-}
-
-spec fn stays_begun(tenant: Tenant, start: Start) -> Int {
-  tenant.stays.count(
-    stay => stay.unit == start.unit and stay.rent == start.rent and stay.arrival == start.arrival
-  )
-}
-
-spec fn stays_ended(tenant: Tenant, unit: NameKey, departure: Move) -> Int {
-  tenant.stays.count(stay => has_key(stay.unit, unit) and stay.departure == departure)
-}
-
-spec fn has_the_moves_of(tenant: Tenant, who: NameKey, all_rows: [Row]) -> Bool {
-  (every start: Start {
-    stays_begun(tenant, start)
-      == all_rows.count(row => has_key(row.tenant, who) and begins(row, start))
-  })
-    and every unit: NameKey {
-      every departure: Move {
-        stays_ended(tenant, unit, departure)
-          == all_rows.count(row => has_key(row.tenant, who) and ends(row, unit, departure))
-      }
-    }
-}
-
-spec fn allows_anchor(row: Row, anchor: Anchor) -> Bool {
-  if row.action is :move_in(_, some(given)) { given == anchor } else { true }
-}
-
-// Whether the row is a move-in that would give a new tenant this name and anchor.
-spec fn introduces(row: Row, name: Str, anchor: Anchor) -> Bool {
-  row.action is :move_in(_, given) and row.tenant == name and anchor == (given else row.date.day)
-}
-
-spec fn is_anchored_by(tenant: Tenant, who: NameKey, all_rows: [Row]) -> Bool {
-  none_differs = every row in all_rows {
-    if has_key(row.tenant, who) { allows_anchor(row, tenant.anchor) }
-  }
-
-  none_differs and any first in all_rows {
-    introduces(first, tenant.name, tenant.anchor) and every row in all_rows {
-      if has_key(row.tenant, who) { first.date <= row.date }
-    }
-  }
 }
 
 // Returns the tenants in the order that they first moved in. Rows of the same date are played in
@@ -176,16 +76,13 @@ pub fn tenants_in(take all_rows: List<Row>) -> List<Tenant> {
 
   var ledger = Ledger {}
   for at, same_day in days {
+    invariant ledger.has_played(joined(days[..at])) and ledger.lets_each_unit_once()
     invariant every ahead in at..days.size { ledger.is_sound(days[ahead][0].date) }
-    invariant every row in days[..at].flat_map(each => each) {
+    invariant every row in joined(days[..at]) {
       every ahead in at..days.size { row.date <= days[ahead][0].date }
     }
 
-    invariant ledger.has_anchors_from(days[..at].flat_map(each => each))
-    invariant ledger.lets_each_unit_once()
-    invariant ledger.has_played(days[..at].flat_map(each => each))
-
-    ledger.play_day(same_day, proof_only(days[..at].flat_map(each => each)))
+    ledger.play_day(same_day, proof_only(joined(days[..at])))
   }
 
   proof order_does_not_matter(ledger, all_rows, old all_rows)
@@ -193,26 +90,23 @@ pub fn tenants_in(take all_rows: List<Row>) -> List<Tenant> {
   ledger.tenants.values()
 }
 
+// Plays all the rows of one date. `earlier` is the rows that have been played so far.
 fn Ledger.play_day(edit self, same_day: [Row], earlier: ProofOnly<[Row]>) {
   proved require same_day.size > 0, every row in same_day { row.date == same_day[0].date }
+  proved require every row in earlier { row.date <= same_day[0].date }
   proved require @is_sound(same_day[0].date), @has_played(earlier), @lets_each_unit_once()
-  proved require @has_anchors_from(earlier), every row in earlier { row.date <= same_day[0].date }
-  claim if succeeds { @has_anchors_from(earlier + same_day) }
-  claim if succeeds { @lets_each_unit_once() }
-  claim if succeeds { @is_sound(same_day[0].date) }
-  claim if succeeds { @has_played(earlier + same_day) }
+  claim if succeeds {
+    @is_sound(same_day[0].date) and @has_played(earlier + same_day) and @lets_each_unit_once()
+  }
 
+  spec today = same_day[0].date
   for at, row in same_day {
-    invariant @is_sound(same_day[0].date)
-    invariant @has_the_past_of(old self, same_day[0].date)
-    invariant @only_adds(old self, same_day[..at])
-    invariant @has_played(earlier + same_day[..at])
-    invariant @has_anchors_from(earlier + same_day[..at])
+    invariant @is_sound(today) and @has_played(earlier + same_day[..at])
+    invariant @has_the_past_of(old self, today) and @only_adds(old self, same_day[..at])
 
     spec before = self
     @play(row)
     proof one_more_row(before, self, earlier + same_day[..at], row)
-    proof anchors_after_row(before, self, earlier + same_day[..at], row)
     prove earlier + same_day[..at + 1] == earlier + same_day[..at] + [row]
   }
 
@@ -223,15 +117,13 @@ fn Ledger.play_day(edit self, same_day: [Row], earlier: ProofOnly<[Row]>) {
     @refuse_shared_unit(row)
   }
 
-  proof checking_arrivals_is_enough(old self, self, same_day, same_day[0].date)
+  proof checking_arrivals_is_enough(old self, self, same_day, today)
 }
 
 fn Ledger.play(edit self, row: Row) {
   proved require @is_sound(row.date)
   claim if succeeds { @is_sound(row.date) }
   claim if succeeds { @follows(old self, row) }
-  claim if succeeds { @records(old self, row) }
-  claim if succeeds { @keeps_anchors(old self, row) }
 
   match row.action {
     :move_in(rent, anchor) => @move_in(row, rent, anchor)
@@ -243,10 +135,7 @@ fn Ledger.play(edit self, row: Row) {
 fn Ledger.move_in(edit self, row: Row, rent: Rent, anchor: Anchor?) {
   proved require row.action == :move_in(rent, anchor)
   proved require @lists_open_stays(row.date)
-  claim if succeeds { @lists_open_stays(row.date) }
   claim if succeeds { @follows(old self, row) }
-  claim if succeeds { @records(old self, row) }
-  claim if succeeds { @keeps_anchors(old self, row) }
 
   edit tenant =
     @tenants.get_or_insert(key_of(row.tenant), Tenant(row.tenant, anchor else row.date.day))
@@ -254,40 +143,37 @@ fn Ledger.move_in(edit self, row: Row, rent: Rent, anchor: Anchor?) {
     fail row.mistake("{row.tenant} already has anchor {tenant.anchor}, so it can't be {day}")
   }
 
+  spec before = tenant
   at = tenant.move_in(row.unit, rent, row.date)
+  proof counts_after_move(before, tenant, at, row)
   @occupy(row, row.unit, at)
 }
 
 fn Ledger.transfer(edit self, row: Row, to_unit: Str, rent: Rent) {
   proved require row.action == :transfer(to_unit, rent)
   proved require @lists_open_stays(row.date)
-  claim if succeeds { @lists_open_stays(row.date) }
   claim if succeeds { @follows(old self, row) }
-  claim if succeeds { @records(old self, row) }
-  claim if succeeds { @keeps_anchors(old self, row) }
 
   if key_of(to_unit) == key_of(row.unit) {
     fail row.mistake("a transfer needs two different units")
   }
 
   old_stay = @vacate(row)
-  spec who = key_of(row.tenant)
-  spec before = @tenants[who]
+  spec before = @tenant_of(row)
   new_stay = @tenant_of(row).transfer(old_stay, to_unit, rent, row.date)
-  proof counts_after_transfer(before, @tenants[who], old_stay, row)
+  proof counts_after_move(before, @tenant_of(row), old_stay, row)
   @occupy(row, to_unit, new_stay)
 }
 
 fn Ledger.move_out(edit self, row: Row) {
   proved require row.action is :move_out
   proved require @lists_open_stays(row.date)
-  claim if succeeds { @lists_open_stays(row.date) }
   claim if succeeds { @follows(old self, row) }
-  claim if succeeds { @records(old self, row) }
-  claim if succeeds { @keeps_anchors(old self, row) }
 
   at = @vacate(row)
+  spec before = @tenant_of(row)
   @tenant_of(row).move_out(at, row.date)
+  proof counts_after_move(before, @tenant_of(row), at, row)
 }
 
 fn Ledger.occupy(edit self, row: Row, unit: Str, stay: Size) {

@@ -1,325 +1,0 @@
-// What holds of a ledger while its rows are being played.
-part of ledger
-
-// The position of the tenant's stay in the unit, if `occupants` has them in it.
-spec fn Ledger.position(self, who: NameKey, unit: NameKey) -> Size? {
-  if @occupants.get(unit) is some(occupants) and occupants.get(who) is some(at) { at } else { none }
-}
-
-spec fn Ledger.listed(self, who: NameKey, unit: NameKey) -> Int {
-  if @position(who, unit) is none { 0 } else { 1 }
-}
-
-spec fn Ledger.held(self, who: NameKey, unit: NameKey, day: Date) -> Int {
-  if @tenants.get(who) is some(tenant) { stays_in(tenant, unit, day) } else { 0 }
-}
-
-// Whether `occupants` and the stays agree, so that a row of this date can be played.
-spec fn Ledger.is_sound(self, date: Date) -> Bool {
-  @lists_open_stays(date) and every who: NameKey {
-    every unit: NameKey {
-      every day: Date {
-        if day >= date { @held(who, unit, day) == @listed(who, unit) }
-      }
-    }
-  }
-}
-
-// Whether `occupants` only points at stays in the right unit, which could be left on the date.
-spec fn Ledger.lists_open_stays(self, date: Date) -> Bool {
-  every who: NameKey {
-    every unit: NameKey {
-      if @position(who, unit) is some(at) {
-        @tenants.get(who) is some(tenant)
-          and tenant.can_leave(at, date)
-          and has_key(tenant.stays[at].unit, unit)
-      }
-    }
-  }
-}
-
-// Whether all that has changed is one tenant's entry in `occupants` for one unit.
-spec fn Ledger.only_relists(
-  self,
-  before: Ledger,
-  tenant: NameKey,
-  place: NameKey,
-  stay: Size?,
-) -> Bool {
-  identical(@tenants, before.tenants) and every who: NameKey {
-    every unit: NameKey {
-      @position(who, unit)
-        == if who == tenant and unit == place { stay } else { before.position(who, unit) }
-    }
-  }
-}
-
-// Whether the row's move, and no other, has been made in both the stays and `occupants`.
-spec fn Ledger.follows(self, before: Ledger, row: Row) -> Bool {
-  every who: NameKey {
-    @tenants.has(who) == (before.tenants.has(who) or has_key(row.tenant, who))
-      and (@is_filed_by_name(who) or not before.is_filed_by_name(who))
-      and every unit: NameKey {
-        @listed(who, unit) == before.listed(who, unit) + change(row, who, unit, row.date)
-          and every day: Date {
-            @held(who, unit, day) == before.held(who, unit, day) + change(row, who, unit, day)
-          }
-      }
-  }
-}
-
-spec fn Ledger.begun(self, who: NameKey, start: Start) -> Int {
-  if @tenants.get(who) is some(tenant) { stays_begun(tenant, start) } else { 0 }
-}
-
-spec fn Ledger.ended(self, who: NameKey, unit: NameKey, departure: Move) -> Int {
-  if @tenants.get(who) is some(tenant) { stays_ended(tenant, unit, departure) } else { 0 }
-}
-
-// Whether the stays that the row begins and ends, and no others, have been begun and ended.
-spec fn Ledger.records(self, before: Ledger, row: Row) -> Bool {
-  every who: NameKey {
-    (every start: Start {
-      @begun(who, start)
-        == before.begun(who, start) + Int(has_key(row.tenant, who) and begins(row, start))
-    })
-      and every unit: NameKey {
-        every departure: Move {
-          @ended(who, unit, departure)
-            == before.ended(who, unit, departure)
-              + Int(has_key(row.tenant, who) and ends(row, unit, departure))
-        }
-      }
-  }
-}
-
-spec fn Ledger.has_recorded(self, who: NameKey, played: [Row]) -> Bool {
-  (every start: Start {
-    @begun(who, start) == played.count(row => has_key(row.tenant, who) and begins(row, start))
-  })
-    and every unit: NameKey {
-      every departure: Move {
-        @ended(who, unit, departure)
-          == played.count(row => has_key(row.tenant, who) and ends(row, unit, departure))
-      }
-    }
-}
-
-spec fn Ledger.is_filed_by_name(self, who: NameKey) -> Bool {
-  if @tenants.get(who) is some(tenant) { has_key(tenant.name, who) } else { true }
-}
-
-spec fn Ledger.has_played(self, played: [Row]) -> Bool {
-  every who: NameKey {
-    @is_filed_by_name(who)
-      and @has_recorded(who, played)
-      and (every row in played {
-        if has_key(row.tenant, who) { @tenants.has(who) }
-      })
-      and every unit: NameKey {
-        every day: Date {
-          @held(who, unit, day) == played.sum(row => change(row, who, unit, day))
-        }
-      }
-  }
-}
-
-// A transfer ends one stay and begins another. This is what that does to each count of stays.
-proof fn counts_after_transfer(before: Tenant, after: Tenant, at: Size, row: Row) {
-  spec move = Move { event: :transfer, date: row.date }
-
-  require before.can_leave(at, row.date)
-  require every unit: NameKey {
-    has_key(before.stays[at].unit, unit) == has_key(row.unit, unit)
-  }
-
-  require row.action is :transfer(to_unit, rent)
-    and after.stays
-      == tenants.ending(before.stays, at, move) + [Stay { unit: to_unit, rent, arrival: move }]
-
-  claim every unit: NameKey {
-    every day: Date {
-      stays_in(after, unit, day) - stays_in(before, unit, day)
-        == if day < row.date { 0 } else { Int(enters(row, unit)) - Int(leaves(row, unit)) }
-    }
-  }
-
-  claim every start: Start {
-    stays_begun(after, start) == stays_begun(before, start) + Int(begins(row, start))
-  }
-
-  claim every unit: NameKey {
-    every left: Move {
-      stays_ended(after, unit, left) == stays_ended(before, unit, left) + Int(ends(row, unit, left))
-    }
-  }
-}
-
-proof fn one_more_row(before: Ledger, after: Ledger, played: [Row], row: Row) {
-  require before.has_played(played), after.follows(before, row), after.records(before, row)
-  claim after.has_played(played + [row])
-}
-
-// Whether every tenant has the name and anchor that they had, or a new one those of the row.
-spec fn Ledger.keeps_anchors(self, before: Ledger, row: Row) -> Bool {
-  every who: NameKey {
-    if @tenants.get(who) is some(tenant) {
-      if before.tenants.get(who) is some(was) {
-        tenant.name == was.name
-          and tenant.anchor == was.anchor
-          and (not has_key(row.tenant, who) or allows_anchor(row, tenant.anchor))
-      } else {
-        introduces(row, tenant.name, tenant.anchor)
-      }
-    }
-  }
-}
-
-spec fn Ledger.has_anchors_from(self, played: [Row]) -> Bool {
-  every who: NameKey {
-    if @tenants.get(who) is some(tenant) { is_anchored_by(tenant, who, played) }
-  }
-}
-
-proof fn anchors_after_row(before: Ledger, after: Ledger, played: [Row], row: Row) {
-  require before.has_played(played), before.has_anchors_from(played)
-  require after.follows(before, row), after.keeps_anchors(before, row)
-  require every each in played { each.date <= row.date }
-  claim after.has_anchors_from(played + [row])
-
-  prove (played + [row])[played.size] == row
-}
-
-proof fn days_are_in_order(sorted: [Row]) {
-  require every later in 0..sorted.size {
-    every earlier in 0..later { sorted[earlier].date <= sorted[later].date }
-  }
-
-  decreases sorted.size
-
-  spec days = sorted.chunks_by(row => row.date)
-  claim days.flat_map(each => each) == sorted
-  claim every same_day in days {
-    every row in same_day { row.date == same_day[0].date }
-  }
-
-  claim every same_day in days { sorted[0].date <= same_day[0].date }
-  claim every later in 0..days.size {
-    every earlier in 0..later { days[earlier][0].date <= days[later][0].date }
-  }
-
-  if sorted.size > 0 { days_are_in_order(sorted[days[0].size..]) }
-}
-
-spec fn Ledger.lets_each_unit_once(self) -> Bool {
-  every unit: NameKey {
-    every day: Date {
-      every who: NameKey {
-        @held(who, unit, day) <= 1 and every other: NameKey {
-          other == who or @held(who, unit, day) == 0 or @held(other, unit, day) == 0
-        }
-      }
-    }
-  }
-}
-
-spec fn Ledger.has_the_past_of(self, before: Ledger, today: Date) -> Bool {
-  every who: NameKey {
-    every unit: NameKey {
-      every day: Date {
-        if day < today { @held(who, unit, day) == before.held(who, unit, day) }
-      }
-    }
-  }
-}
-
-// Whether everyone who is in a unit was in it before, or was put there by one of the rows.
-spec fn Ledger.only_adds(self, before: Ledger, played: [Row]) -> Bool {
-  every who: NameKey {
-    every unit: NameKey {
-      @listed(who, unit) <= before.listed(who, unit)
-        or any row in played { has_key(row.tenant, who) and enters(row, unit) }
-    }
-  }
-}
-
-// Whether the row's tenant has the unit that they entered to themselves, if they're still in it.
-spec fn Ledger.is_alone_after(self, row: Row) -> Bool {
-  every who: NameKey {
-    every unit: NameKey {
-      if has_key(row.tenant, who) and enters(row, unit) and @listed(who, unit) == 1 {
-        every other: NameKey { other == who or @listed(other, unit) == 0 }
-      }
-    }
-  }
-}
-
-// A unit can only come to be shared by someone's entering it.
-proof fn checking_arrivals_is_enough(before: Ledger, after: Ledger, played: [Row], today: Date) {
-  require before.is_sound(today), before.lets_each_unit_once()
-  require after.is_sound(today), after.has_the_past_of(before, today)
-  require after.only_adds(before, played), every row in played { after.is_alone_after(row) }
-  claim after.lets_each_unit_once()
-
-  prove every who: NameKey {
-    every unit: NameKey { before.listed(who, unit) == before.held(who, unit, today) }
-  }
-}
-
-proof fn one_stay_at_most(ledger: Ledger, unit: NameKey, day: Date) {
-  require ledger.lets_each_unit_once()
-  claim ledger.tenants.values().sum(tenant => stays_in(tenant, unit, day)) <= 1
-
-  spec entries = ledger.tenants.entry_list()
-  prove every entry in entries {
-    stays_in(entry.value, unit, day) == ledger.held(entry.key, unit, day)
-  }
-
-  sum_of_one_holder(ledger.tenants.values(), unit, day)
-}
-
-proof fn sum_of_one_holder(everyone: [Tenant], unit: NameKey, day: Date) {
-  require every tenant in everyone { stays_in(tenant, unit, day) <= 1 }
-  require every later in 0..everyone.size {
-    every earlier in 0..later {
-      stays_in(everyone[earlier], unit, day) == 0 or stays_in(everyone[later], unit, day) == 0
-    }
-  }
-
-  claim everyone.sum(tenant => stays_in(tenant, unit, day)) <= 1
-}
-
-proof fn order_does_not_matter(ledger: Ledger, sorted: [Row], given: [Row]) {
-  require is_permutation(sorted, given), ledger.has_played(sorted), ledger.has_anchors_from(sorted)
-  claim ledger.has_played(given)
-  claim ledger.has_anchors_from(given)
-}
-
-// What is known of the tenant under each key is known of each tenant in the list.
-proof fn from_keys_to_tenants(ledger: Ledger, played: [Row]) {
-  require ledger.has_played(played), ledger.has_anchors_from(played), ledger.lets_each_unit_once()
-
-  spec everyone = ledger.tenants.values()
-  claim every tenant in everyone {
-    every who: NameKey {
-      if has_key(tenant.name, who) { is_anchored_by(tenant, who, played) }
-    }
-  }
-
-  claim every tenant in everyone {
-    every who: NameKey {
-      if has_key(tenant.name, who) { has_the_moves_of(tenant, who, played) }
-    }
-  }
-
-  claim every tenant in everyone { has_the_units_of(tenant, played) }
-  claim every unit: NameKey {
-    every day: Date { everyone.sum(tenant => stays_in(tenant, unit, day)) <= 1 }
-  } by {
-    one_stay_at_most(ledger, unit, day)
-  }
-
-  prove every who, tenant in ledger.tenants {
-    has_key(tenant.name, who) and has_the_moves_of(tenant, who, played)
-  }
-}
