@@ -70,6 +70,10 @@ pub fn tenants_in(take all_rows: List<Row>) -> List<Tenant> {
     }
   }
 
+  claim if fails Mistake { line, .. } {
+    any row in old all_rows { row.line == line }
+  }
+
   all_rows.sort_by(row => row.date)
   days = all_rows.chunks_by(row => row.date)
   proof days_are_in_order(all_rows)
@@ -99,6 +103,10 @@ fn Ledger.play_day(edit self, same_day: [Row], earlier: ProofOnly<[Row]>) {
     @is_sound(same_day[0].date) and @has_played(earlier + same_day) and @lets_each_unit_once()
   }
 
+  claim if fails Mistake { line, .. } {
+    any row in same_day { row.line == line }
+  }
+
   spec today = same_day[0].date
   for at, row in same_day {
     invariant @is_sound(today) and @has_played(earlier + same_day[..at])
@@ -124,6 +132,8 @@ fn Ledger.play(edit self, row: Row) {
   proved require @is_sound(row.date)
   claim if succeeds { @is_sound(row.date) }
   claim if succeeds { @follows(old self, row) }
+  claim succeeds == (old self).permits(row)
+  claim if fails Mistake { line, .. } { line == row.line }
 
   match row.action {
     :move_in(rent, anchor) => @move_in(row, rent, anchor)
@@ -136,6 +146,8 @@ fn Ledger.move_in(edit self, row: Row, rent: Rent, anchor: Anchor?) {
   proved require row.action == :move_in(rent, anchor)
   proved require @lists_open_stays(row.date)
   claim if succeeds { @follows(old self, row) }
+  claim succeeds == (old self).permits(row)
+  claim if fails Mistake { line, .. } { line == row.line }
 
   edit tenant =
     @tenants.get_or_insert(key_of(row.tenant), Tenant(row.tenant, anchor else row.date.day))
@@ -153,6 +165,8 @@ fn Ledger.transfer(edit self, row: Row, to_unit: Str, rent: Rent) {
   proved require row.action == :transfer(to_unit, rent)
   proved require @lists_open_stays(row.date)
   claim if succeeds { @follows(old self, row) }
+  claim succeeds == (old self).permits(row)
+  claim if fails Mistake { line, .. } { line == row.line }
 
   if key_of(to_unit) == key_of(row.unit) {
     fail row.mistake("a transfer needs two different units")
@@ -169,6 +183,8 @@ fn Ledger.move_out(edit self, row: Row) {
   proved require row.action is :move_out
   proved require @lists_open_stays(row.date)
   claim if succeeds { @follows(old self, row) }
+  claim succeeds == (old self).permits(row)
+  claim if fails Mistake { line, .. } { line == row.line }
 
   at = @vacate(row)
   spec before = @tenant_of(row)

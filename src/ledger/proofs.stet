@@ -93,6 +93,20 @@ spec fn Ledger.has_anchors_from(self, played: [Row]) -> Bool {
 
 // Playing a row.
 
+// Whether the row keeps its tenant's anchor, only leaves a unit that they're in, and only enters
+// one that they aren't in.
+spec fn Ledger.permits(self, row: Row) -> Bool {
+  goes_somewhere = every unit: NameKey { not (enters(row, unit) and leaves(row, unit)) }
+  goes_somewhere and every who: NameKey {
+    if has_key(row.tenant, who) {
+      (if @tenants.get(who) is some(tenant) { allows_anchor(row, tenant.anchor) } else { true })
+        and every unit: NameKey {
+          if @listed(who, unit) == 1 { not enters(row, unit) } else { not leaves(row, unit) }
+        }
+    }
+  }
+}
+
 // Whether the ledger is `before` with the row played.
 spec fn Ledger.follows(self, before: Ledger, row: Row) -> Bool {
   @lists_open_stays(row.date)
