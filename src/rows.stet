@@ -33,107 +33,132 @@ fn first_line_not_utf8(file: [u8]) -> Int {
   1 + (at else panic("the file isn't UTF-8, so one of its lines isn't"))
 }
 
-fn read_csv(text: Str) -> List<Row> {
-  var reader = csv.named_reader(text, ',')
-  reader.rename_columns(name => name.trim().lower_ascii())
+// A row as it was written. `positions` says where each Column is among the texts.
+type Cells { line: Int, texts: [Text], positions: [Int] }
 
-  // Even a column that may be blank is required, or a misspelled `anchor` would go unnoticed.
-  if Column.all.first_where(column => not reader.names.has(column.name)) is some(missing) {
-    fail mistake(reader, "the header has no \"{missing.name}\" column")
-  }
+// The header is read here, since csv.named_reader would refuse two ignored columns with the same
+// name, and an empty row of the wrong width.
+fn read_csv(text: Str) -> List<Row> {
+  var reader = csv.reader(text, ',')
+  _ = next_filled_row(edit reader)  // An empty file is refused as a header with no columns.
+  names = reader.row.map(name => unicode.trim(name).lower_ascii())
+  positions = Column.all.map(column => position_of(column, names, reader.line))
 
   var rows = List<Row>()
-  while reader.next() {
-    // A spreadsheet saves an empty row as a line of commas.
-    if not reader.row.all(each => each.is_blank()) { rows.push(read_row(reader)) }
+  while next_filled_row(edit reader) {
+    cells = Cells { line: reader.line, texts: reader.row, positions }
+    if cells.texts.size != names.size {
+      fail mistake(cells, "a row has a different number of cells than the header")
+    }
+
+    rows.push(read_row(cells))
   }
 
   rows
 }
 
-fn read_row(reader: csv.Reader) -> Row {
-  date = read_date(reader)
-  tenant = required(reader, :tenant)
-  action = read_action(reader)
-  Row { line: reader.line, date, tenant, unit: required(reader, :unit), action }
+// Returns false at the end of the file. A spreadsheet saves an empty row as a line of commas.
+fn next_filled_row(edit reader: csv.Reader) -> Bool {
+  while reader.next() {
+    if not reader.row.all(each => each.is_blank()) { return true }
+  }
+
+  false
 }
 
-fn read_action(reader: csv.Reader) -> Action {
-  match required(reader, :event).lower_ascii() {
+// Even a column that may be blank is required, or a misspelled `anchor` would go unnoticed.
+fn position_of(column: Column, names: [Text], line: Int) -> Int {
+  if names.count(name => name == column.name) > 1 {
+    fail Mistake { line, message: "two columns have the same name" }
+  }
+
+  names.find_where(name => name == column.name)
+    else fail Mistake { line, message: "the header has no \"{column.name}\" column" }
+}
+
+fn read_row(cells: Cells) -> Row {
+  date = read_date(cells)
+  tenant = required(cells, :tenant)
+  action = read_action(cells)
+  Row { line: cells.line, date, tenant, unit: required(cells, :unit), action }
+}
+
+fn read_action(cells: Cells) -> Action {
+  match required(cells, :event).lower_ascii() {
     "move-in" => {
-      expect_blank(reader, [:to_unit], "move-in")
-      :move_in(read_rent(reader), read_anchor(reader))
+      expect_blank(cells, [:to_unit], "move-in")
+      :move_in(read_rent(cells), read_anchor(cells))
     }
     "transfer" => {
-      expect_blank(reader, [:anchor], "transfer")
-      :transfer(required(reader, :to_unit), read_rent(reader))
+      expect_blank(cells, [:anchor], "transfer")
+      :transfer(required(cells, :to_unit), read_rent(cells))
     }
     "move-out" => {
-      expect_blank(reader, [:to_unit, :rent, :anchor], "move-out")
+      expect_blank(cells, [:to_unit, :rent, :anchor], "move-out")
       :move_out
     }
-    else => fail misfit(reader, :event, "move-in, transfer or move-out")
+    else => fail misfit(cells, :event, "move-in, transfer or move-out")
   }
 }
 
-fn read_date(reader: csv.Reader) -> BillableDate {
-  date = Date.parse(required(reader, :date))
-    else fail misfit(reader, :date, "a real date written as YYYY-MM-DD")
-  BillableDate.of(date) else fail misfit(reader, :date, "in the years 0001 to 9998")
+fn read_date(cells: Cells) -> BillableDate {
+  date = Date.parse(required(cells, :date))
+    else fail misfit(cells, :date, "a real date written as YYYY-MM-DD")
+  BillableDate.of(date) else fail misfit(cells, :date, "in the years 0001 to 9998")
 }
 
-fn read_rent(reader: csv.Reader) -> Rent {
-  text = required(reader, :rent)
+fn read_rent(cells: Cells) -> Rent {
+  text = required(cells, :rent)
 
   // Money.read would also take 1e3, and 1.500, which many people write for fifteen hundred.
   (whole, fraction) = text.cut('.')
   cents = fraction else "00"
   if not is_digits(whole) or not is_digits(cents) or cents.size > 2 {
-    fail misfit(reader, :rent, "an amount such as 95 or 1250.50")
+    fail misfit(cells, :rent, "an amount such as 95 or 1250.50")
   }
 
-  amount = Money.read(text) else fail mistake(reader, "rent \"{text}\" is too large")
+  amount = Money.read(text) else fail mistake(cells, "rent \"{text}\" is too large")
   Rent.of(amount) else panic("an amount with no sign isn't negative")
 }
 
-fn read_anchor(reader: csv.Reader) -> Anchor? {
-  text = cell(reader, :anchor)
+fn read_anchor(cells: Cells) -> Anchor? {
+  text = cell(cells, :anchor)
   if text.is_empty() { return none }
   if is_digits(text) and text.to_int() is some(day) and 1 <= day <= 31 { return day }
-  fail misfit(reader, :anchor, "a day of the month from 1 to 31")
+  fail misfit(cells, :anchor, "a day of the month from 1 to 31")
 }
 
 fn is_digits(text: Str) -> Bool {
   not text.is_empty() and text.bytes.all(byte => byte.is_digit())
 }
 
-fn cell(reader: csv.Reader, column: Column) -> Text {
-  text = unicode.trim(reader.get(column.name) else panic("the header has every column"))
+fn cell(cells: Cells, column: Column) -> Text {
+  text = unicode.trim(cells.texts[cells.positions[Int(column)]])
 
   // Names are printed in the statement, where a line break could pass for a charge.
   if text.chars.any(char => char.is_unsafe_to_print()) {
-    fail mistake(reader, "{column.name} has a line break or another control character in it")
+    fail mistake(cells, "{column.name} has a line break or another control character in it")
   }
 
   text
 }
 
-fn required(reader: csv.Reader, column: Column) -> Text {
-  text = cell(reader, column)
-  if text.is_empty() { fail mistake(reader, "{column.name} can't be blank") }
+fn required(cells: Cells, column: Column) -> Text {
+  text = cell(cells, column)
+  if text.is_empty() { fail mistake(cells, "{column.name} can't be blank") }
   text
 }
 
-fn expect_blank(reader: csv.Reader, columns: [Column], event: Str) {
+fn expect_blank(cells: Cells, columns: [Column], event: Str) {
   for column in columns {
-    if not cell(reader, column).is_empty() {
-      fail mistake(reader, "{column.name} has to be blank for a {event}")
+    if not cell(cells, column).is_empty() {
+      fail mistake(cells, "{column.name} has to be blank for a {event}")
     }
   }
 }
 
-fn misfit(reader: csv.Reader, column: Column, wanted: Str) -> Mistake {
-  mistake(reader, "{column.name} \"{cell(reader, column)}\" isn't {wanted}")
+fn misfit(cells: Cells, column: Column, wanted: Str) -> Mistake {
+  mistake(cells, "{column.name} \"{cell(cells, column)}\" isn't {wanted}")
 }
 
-fn mistake(reader: csv.Reader, message: Str) -> Mistake { Mistake { line: reader.line, message } }
+fn mistake(cells: Cells, message: Str) -> Mistake { Mistake { line: cells.line, message } }

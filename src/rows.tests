@@ -102,3 +102,35 @@ test "a name can't add lines to the statement" {
   expect about_row("2024-01-31,\"Ann\nTotal\",move-out,A1,,,")
     == "2: tenant has a line break or another control character in it"
 }
+
+test "other columns are ignored, even if they share a name" {
+  others = each("note,note", "Note,note", " , ", ",")
+  row = "2024-01-31,Ann,move-in,A1,,100,"
+  expect read("{others},{header}x,y,{row}") == read("{header}{row}")
+}
+
+test "an empty row is ignored, wherever it is and however many cells it has" {
+  empty = each("", "  ", ",,", ",,,,,,", ",,,,,,,,")
+  file = "{empty}\n{header}{empty}\n2024-01-31,Ann,move-in,A1,,100,\n{empty}\n"
+  expect read(file).map(row => row.line) == [4]
+}
+
+test "a column's name may have the same spaces around it as a cell" {
+  expect complaint(header.replace("rent", "\u{a0}rent\u{a0}")) == "accepted"
+}
+
+test "a row that was cut short is refused" {
+  expect about_row("2024-01-31,Ann,move-in,A1,,10")
+    == "2: a row has a different number of cells than the header"
+}
+
+test "the columns may be in any order" {
+  var names = header.trim().split(',').list()
+  var cells =
+    each("2024-01-31,Ann,move-in,A1,,100,5", "2024-02-10,Ann,transfer,A1,B2,90,").split(',').list()
+  expected = read("{header}{cells.join(",")}")
+  (left, right) = (each(0..7), each(0..7))
+  names.swap(left, right)
+  cells.swap(left, right)
+  expect read("{names.join(",")}\n{cells.join(",")}") == expected
+}
