@@ -53,6 +53,15 @@ test "names are compared without regard to case" {
     == "Ann (31) A1 2024-01-31..2024-02-10"
 }
 
+// The claims compare names by `key_of` too, so only tests can say which names are the same.
+test "an accent counts, but not its case or how it was typed" {
+  moves_in = "2024-01-31,Éva,move-in,Ä1,,100,"
+  expect played([moves_in, "2024-02-10,e\u{301}va,move-out,ä1,,,"])
+    == "Éva (31) Ä1 2024-01-31..2024-02-10"
+  expect played([moves_in, "2024-02-10,Eva,move-out,Ä1,,,"])
+    == "3: Eva isn't in unit Ä1 on 2024-02-10"
+}
+
 test "a tenant can only leave a unit that they're in" {
   expect played([ann_moves_in, "2024-02-10,Bo,move-out,A1,,,"])
     == "3: Bo isn't in unit A1 on 2024-02-10"

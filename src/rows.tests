@@ -94,6 +94,7 @@ test "a row has the cells that its event needs, and no others" {
   expect about_row("2024-01-31,Ann,transfer,A1,B2,100,5")
     == "2: anchor has to be blank for a transfer"
   expect about_row("2024-01-31,Ann,move-out,A1,,100,") == "2: rent has to be blank for a move-out"
+  expect about_row("2024-01-31,Ann,move-out,A1,B2,,") == "2: to_unit has to be blank for a move-out"
   expect about_row("2024-01-31,Ann,evict,A1,,,")
     == `2: event "evict" isn't move-in, transfer or move-out`
 }
@@ -101,6 +102,17 @@ test "a row has the cells that its event needs, and no others" {
 test "a name can't add lines to the statement" {
   expect about_row("2024-01-31,\"Ann\nTotal\",move-out,A1,,,")
     == "2: tenant has a line break or another control character in it"
+}
+
+test "a name can't write over the statement" {
+  control = each("\r", "\u{8}", "\u{1b}[1A", "\u{202e}")
+  expect about_row("2024-01-31,Ann,move-out,\"A{control}1\",,,")
+    == "2: unit has a line break or another control character in it"
+}
+
+test "no-break spaces around a cell are ignored" {
+  row = "2024-01-31,Ann,move-in,A1,,100,"
+  expect read(header + row.replace(",", "\u{a0},\u{a0}")) == read(header + row)
 }
 
 test "other columns are ignored, even if they share a name" {
