@@ -86,7 +86,6 @@ pub fn periods(anchor: Anchor, first: BillableDate, last: BillableDate) -> List<
       }
     }
 
-    proof periods_never_overlap(anchor, period, final, last)
     found.push(period)
     if period.next_start > last { break }
     next = period_on(anchor, period.next_start)

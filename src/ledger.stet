@@ -190,6 +190,8 @@ fn Ledger.move_out(edit self, row: Row) {
   spec before = @tenant_of(row)
   @tenant_of(row).move_out(at, row.date)
   proof counts_after_move(before, @tenant_of(row), at, row)
+  prove @counts_days_of(old self, row)  // Taking these apart keeps the search short.
+  prove @records(old self, row)         // Likewise.
 }
 
 fn Ledger.occupy(edit self, row: Row, unit: Str, stay: Size) {

@@ -228,7 +228,6 @@ proof fn one_more_row(before: Ledger, after: Ledger, played: [Row], row: Row) {
   claim after.has_played(played + [row])
 
   stays_after_row(before, after, played, row)
-  anchors_after_row(before, after, played, row)
 }
 
 proof fn stays_after_row(before: Ledger, after: Ledger, played: [Row], row: Row) {
@@ -236,15 +235,6 @@ proof fn stays_after_row(before: Ledger, after: Ledger, played: [Row], row: Row)
     after.counts_days_of(before, row),
     after.records(before, row)
   claim after.has_stays_from(played + [row])
-}
-
-proof fn anchors_after_row(before: Ledger, after: Ledger, played: [Row], row: Row) {
-  require before.has_stays_from(played), before.has_anchors_from(played)
-  require after.counts_days_of(before, row), after.keeps_anchors(before, row)
-  require every each in played { each.date <= row.date }
-  claim after.has_anchors_from(played + [row])
-
-  prove (played + [row])[played.size] == row
 }
 
 // Playing a day.
@@ -371,11 +361,6 @@ proof fn from_keys_to_tenants(ledger: Ledger, played: [Row]) {
 proof fn one_stay_at_most(ledger: Ledger, unit: NameKey, day: Date) {
   require ledger.lets_each_unit_once()
   claim ledger.tenants.values().sum(tenant => stays_in(tenant, unit, day)) <= 1
-
-  spec entries = ledger.tenants.entry_list()
-  prove every entry in entries {
-    stays_in(entry.value, unit, day) == ledger.held(entry.key, unit, day)
-  }
 
   sum_of_one_holder(ledger.tenants.values(), unit, day)
 }
