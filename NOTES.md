@@ -20,13 +20,16 @@
 5. Part of a period costs my days' share of that period's actual length, to within a cent. It never
    costs more than the monthly rent, and I am never credited more than I was charged.
 6. A file with a mistake in it produces no bills, and the clerk is told which line to mend.
+7. No unit is paid for twice on one day, whether by one tenant or by two.
 
 ## Other rules that a user would notice
 
-- The header needs all seven columns, in any order. Other columns, and empty rows, are ignored.
+- The header needs all seven columns, once each, in any order. Other columns, and empty rows, are
+  ignored. Any other row needs as many cells as the header.
 - Rows may be in any order. Rows of the same date take effect in the order of the file.
 - Names of tenants, units, events and columns ignore case and surrounding spaces. Two tenants with
   the same name are one tenant, so the clerk has to tell them apart, as by an account number.
+  Accents count, so Eva and Éva are two tenants.
 - Dates are YYYY-MM-DD, in the years 0001 to 9998, so that every period has dates at both ends.
 - A rent is digits with at most two decimals, and may be 0. It has no sign, symbol or separator.
 - A tenant may have several units at once. They share the tenant's anchor and bill.
@@ -35,6 +38,7 @@
 - It's a mistake to fill in a cell that the row's event doesn't use, to put a control character in a
   cell that's read, or to have no rows at all.
 - Only one mistake is reported in a run. Rows after the `--through` date are checked too.
+- For a shared unit, the line reported is the day's last that put one of its tenants there.
 - A period that is printed is printed whole, with any events in it after the `--through` date.
 - A unit that is entered and left on the same day has no lines, and nor has a period with no unit.
 - Leaving a unit on a billing day shows no credit, since that period was never charged for it.

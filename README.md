@@ -54,18 +54,50 @@ Every statement begins by stating these choices and the input layout.
 
 ## What's proved, and what's tested
 
-Given a tenant's anchor and their stays in units, these are proved for every date and every rent:
+**From rows to stays.** For any rows that are accepted, in any order, it's proved that:
+
+- Everyone who has a row is listed once. Their anchor comes from a move-in on their earliest date,
+  and none of their rows names another.
+- Each move-in or transfer begins one stay in a unit, with the row's unit, rent and date. Each
+  transfer or move-out ends one, in the row's unit and on its date. Nothing else begins or ends one.
+- On any day, a tenant has just the units that their rows up to that day have entered and not left.
+- No unit is held twice on one day, whether by one tenant or by two.
+
+A row, when its turn comes, is proved to be refused just if it changes an anchor, leaves a unit that
+its tenant isn't in, or enters one that they are in. At the day's end it's refused just if they
+share the unit that it entered. That a whole file with no mistake is accepted is only tested.
+
+**From stays to bills.** Given a tenant's anchor and stays, it's proved for every date and rent that:
 
 - Each period runs from one month's billing day to the next month's. That day is the anchor, or
   the last day of a month that is too short for it.
-- Up to the `--through` date, the charges less the credits cover each day once for each unit that
-  the tenant had on it, and cover no other day.
+- The bills are in order. No period has two, and none begins after the `--through` date.
+- To the end of the period that the `--through` date is in, the charges less the credits cover each
+  day once for each unit that the tenant had on it. They cover no other day.
+- Each line has the unit and rent of one of the tenant's stays. It runs from that stay's arrival or
+  departure, or else from the period's start, and its days are those from then to the period's end.
+  Its amount is its rent × its days ÷ the period's length, to the nearest cent.
 - A transfer gives its day to the new unit and not the old one, and neither adds nor loses a day.
 - A full period in a unit costs exactly its rent.
 - A transfer to a unit of the same rent changes no period's total.
 - Each stay's cost in a period is less than a cent from its exact share, and is never below zero or
   above the rent. A period's total is the sum of those costs.
 
-These are only tested: reading the file, turning its rows into anchors and stays, refusing mistakes,
-and printing the statement, with its tenant and grand totals. Besides examples, the tests compare
-the printed table with an independent day-by-day model, on generated histories of one tenant.
+**Where the proofs stop.** They begin with rows that have been read, and end with bills that are yet
+to be printed. These are only tested:
+
+- Reading the file and the command line, and refusing a header or a cell that's wrong.
+- Which spellings are the same name. The proofs compare names as the code does.
+- That rows of one date take effect in the file's order, and the order in which tenants, and the
+  lines of a bill, are listed.
+- Which of several mistakes is reported, its wording, which row is blamed for a shared unit, and
+  that a mistake leaves nothing printed.
+- The default `--through` date, and printing the statement, with its tenant and grand totals.
+
+The proofs are about runs that finish, and don't rule out a panic. Lookups and arithmetic that the
+compiler couldn't prove safe are checked at run time.
+
+**The tests** have examples, and an independent day-by-day model. Stays and refusals are compared
+with it for every three rows of a business with two tenants, two units and two dates. The command's
+tables, totals and refusals are compared with it on generated histories of three tenants, with units
+that change hands, rows out of order, and a slip in each row in turn.
