@@ -62,6 +62,16 @@ test "an accent counts, but not its case or how it was typed" {
     == "3: Eva isn't in unit Ä1 on 2024-02-10"
 }
 
+test "a unit that was pasted with a zero-width space isn't let twice" {
+  expect played([ann_moves_in, "2024-02-10,Bo,move-in,A1\u{200b},,100,"])
+    == "3: unit A1\u{200b} is still rented to Ann on 2024-02-10"
+}
+
+test "a tenant who was pasted with a no-break space keeps their anchor" {
+  expect played(["2024-01-31,Ann Lee,move-in,A1,,100,", "2024-02-10,Ann\u{a0}Lee,move-in,B2,,90,"])
+    == "Ann Lee (31) A1 2024-01-31.., B2 2024-02-10.."
+}
+
 test "a tenant can only leave a unit that they're in" {
   expect played([ann_moves_in, "2024-02-10,Bo,move-out,A1,,,"])
     == "3: Bo isn't in unit A1 on 2024-02-10"

@@ -115,6 +115,10 @@ test "no-break spaces around a cell are ignored" {
   expect read(header + row.replace(",", "\u{a0},\u{a0}")) == read(header + row)
 }
 
+test "a zero-width space isn't a name" {
+  expect about_row("2024-01-31,\u{200b},move-in,A1,,100,") == "2: tenant can't be blank"
+}
+
 test "other columns are ignored, even if they share a name" {
   others = each("note,note", "Note,note", " , ", ",")
   row = "2024-01-31,Ann,move-in,A1,,100,"
