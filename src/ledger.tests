@@ -72,6 +72,60 @@ test "a tenant who was pasted with a no-break space keeps their anchor" {
     == "Ann Lee (31) A1 2024-01-31.., B2 2024-02-10.."
 }
 
+// Control characters are left out, since a cell that has one is refused.
+fn printable_chars_where(is_wanted: fn(Char) -> Bool) -> List<Char> {
+  var chars = List<Char>()
+  for code in 0..=0x10ffff {
+    char = Char.of(u32(code)) else continue
+    if is_wanted(char) and not char.is_unsafe_to_print() { chars.push(char) }
+  }
+
+  chars
+}
+
+// Whether two spellings are one tenant, and one unit, wherever a row can name them.
+fn expect_one_name(name: Str, spelling: Str) {
+  moves_in = "2024-01-31,{name},move-in,{name},,100,"
+  expect played([moves_in, "2024-02-10,{spelling},move-out,{spelling},,,"])
+    == "{name} (31) {name} 2024-01-31..2024-02-10"
+  expect played([moves_in, "2024-02-10,Bo,move-in,{spelling},,90,"]).contains("is still rented")
+  expect played([
+    moves_in,
+    "2024-02-10,Bo,move-in,B2,,90,",
+    "2024-02-11,Bo,transfer,B2,{spelling},90,",
+  ]).contains("is still rented")
+}
+
+test "no invisible character makes another name, or is a name by itself" {
+  chars = "E\u{301}va 1".char_list()
+  for unseen in printable_chars_where(char => unicode.is_default_ignorable(char)) {
+    for at in 0..=chars.size {
+      var spelling = copy chars
+      spelling.insert(at, unseen)
+      expect_one_name("Éva 1", spelling.map(char => "{char}").join(""))
+    }
+
+    expect played(["2024-01-31,{unseen} {unseen},move-in,A1,,100,"]) == "2: tenant can't be blank"
+    expect played(["2024-01-31,Ann,move-in,{unseen},,100,"]) == "2: unit can't be blank"
+  }
+}
+
+test "no kind or number of spaces between its words makes another name" {
+  for space in printable_chars_where(char => char.is_space()) {
+    for gap in ["{space}", "{space} ", " \u{200b}{space}"] {
+      expect_one_name("Ann Lee", "{gap}Ann{gap}Lee{gap}")
+    }
+  }
+}
+
+test "a character that can be seen makes another name" (char: Char) {
+  if unicode.is_printable(char) and not unicode.is_default_ignorable(char) {
+    expect key_of("A{char}1") != key_of("A1")
+  }
+
+  expect key_of("A1 1") != key_of("A 11")
+}
+
 test "a tenant can only leave a unit that they're in" {
   expect played([ann_moves_in, "2024-02-10,Bo,move-out,A1,,,"])
     == "3: Bo isn't in unit A1 on 2024-02-10"
