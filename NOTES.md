@@ -30,6 +30,8 @@
 - Names of tenants, units, events and columns ignore case and surrounding spaces. Two tenants with
   the same name are one tenant, so the clerk has to tell them apart, as by an account number.
   Accents count, so Eva and Éva are two tenants.
+- A tenant's or unit's name also ignores invisible characters, such as a zero-width space, and the
+  kind and number of spaces between its words. A cell that has nothing else is blank.
 - Dates are YYYY-MM-DD, in the years 0001 to 9998, so that every period has dates at both ends.
 - A rent is digits with at most two decimals, and may be 0. It has no sign, symbol or separator.
 - A tenant may have several units at once. They share the tenant's anchor and bill.

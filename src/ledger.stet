@@ -2,8 +2,8 @@
 part ledger/terms, ledger/proofs
 
 import time { Date }
-import unicode
 import ./calendar { Anchor }
+import ./names
 import ./rows { Mistake, Row }
 import ./stays { Move, Rent, Stay }
 import ./tenants { Tenant }
@@ -11,7 +11,7 @@ import ./tenants { Tenant }
 // Names are compared by this key, so "ann lee" and "Ann Lee" are one tenant.
 type NameKey = distinct Text
 
-fn key_of(name: Str) -> NameKey { NameKey(unicode.name_key(name)) }
+fn key_of(name: Str) -> NameKey { NameKey(names.key(name)) }
 
 type Ledger {
   tenants: Map<NameKey, Tenant> = Map(),

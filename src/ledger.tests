@@ -1,3 +1,4 @@
+import unicode
 import ./helpers { header }
 import ./model { Account, Entry, Holding, ModelDay }
 

@@ -3,6 +3,7 @@ import csv
 import time { Date }
 import unicode
 import ./calendar { Anchor, BillableDate }
+import ./names { looks_blank }
 import ./stays { Money, Rent }
 
 pub type Column = date | tenant | event | unit | to_unit | rent | anchor
@@ -60,7 +61,7 @@ fn read_csv(text: Str) -> List<Row> {
 // Returns false at the end of the file. A spreadsheet saves an empty row as a line of commas.
 fn next_filled_row(edit reader: csv.Reader) -> Bool {
   while reader.next() {
-    if not reader.row.all(each => each.is_blank()) { return true }
+    if not reader.row.all(each => looks_blank(each)) { return true }
   }
 
   false
@@ -140,7 +141,7 @@ fn cell(cells: Cells, column: Column) -> Text {
     fail mistake(cells, "{column.name} has a line break or another control character in it")
   }
 
-  text
+  if looks_blank(text) { "" } else { text }
 }
 
 fn required(cells: Cells, column: Column) -> Text {
