@@ -140,6 +140,16 @@ test "a row that was cut short is refused" {
     == "2: a row has a different number of cells than the header"
 }
 
+test "a move-out isn't lost between two ditto marks" {
+  file = """
+    {header.trim()},note
+    2024-01-01,Ann,move-in,A1,,100,,paid cash
+    2024-01-02,Bo,move-in,A2,,100,,"
+    2024-01-05,Ann,move-out,A1,,,,"
+    """
+  expect complaint(file) == "3: a quote isn't closed, so its cell takes in another row"
+}
+
 test "the columns may be in any order" {
   var names = header.trim().split(',').list()
   var cells =
