@@ -150,6 +150,51 @@ test "a move-out isn't lost between two ditto marks" {
   expect complaint(file) == "3: a quote isn't closed, so its cell takes in another row"
 }
 
+const sample_rows: List<Text> = [
+  "2024-01-31,Ann,move-in,A1,,100,",
+  "2024-02-01,Bo, Move-In ,A2,,90,5",
+  " 2024-02-10 ,Ann,transfer,A1,B2,150,",
+  "2024-03-05,Bo,move-out,A2,,,",
+]
+
+// The header and the sample rows, each with its note as it would be typed, in the given column.
+fn with_notes(column: Size, notes: [Text], ending: Str = "\n") -> Text {
+  var file = ""
+  for at, row in [copy header.trim()] + sample_rows {
+    var cells = row.split(',').map(each => copy each)
+    cells.insert(column, notes[at])
+    file += cells.join(",") + ending
+  }
+
+  file
+}
+
+test "wherever its notes have stray quotes, a file that's accepted has all its rows" {
+  (column, ending) = (each(0..8), each("\n", "\r\n"))
+  expected = read(header + sample_rows.join("\n"))
+  for opens in 0..5 {
+    for closes in opens + 1..5 {
+      for (opening, closing) in [(`"`, `"`), (`"big`, `lock is 5"`), (`"paid, late`, `"ok"`)] {
+        var notes: List<Text> = List.filled(5, "x")
+        notes[opens] = opening
+        notes[closes] = closing
+        found = read(with_notes(column, notes, ending)) catch _ { continue }
+        expect found == expected
+      }
+    }
+  }
+}
+
+test "a note of several lines is ignored, even if it speaks of dates and events" {
+  note = each(
+    "2024-03-05, move-out\nkeys returned",
+    "pays by cash, card, check, transfer,\nlate in May, June, July, August, October",
+    "was 2024-03-05,Bo,move-out,A2,,,, until\u{a0}Monday,2024-03-04,",
+    "late on\n2024-01-05,2024-02-05,2024-03-05,2024-04-05,2024-05-05,2024-06-05,2024-07-05,",
+  )
+  expect read(with_notes(each(0..8), List.filled(5, "\"{note}\""))).size == sample_rows.size
+}
+
 test "the columns may be in any order" {
   var names = header.trim().split(',').list()
   var cells =
