@@ -26,6 +26,8 @@
 
 - The header needs all seven columns, once each, in any order. Other columns, and empty rows, are
   ignored. Any other row needs as many cells as the header.
+- A note in an ignored column may have several lines. But one that also has a row's worth of cells,
+  with a date and an event among them, is refused, since two stray quotes would hide a row that way.
 - Rows may be in any order. Rows of the same date take effect in the order of the file.
 - Names of tenants, units, events and columns ignore case and surrounding spaces. Two tenants with
   the same name are one tenant, so the clerk has to tell them apart, as by an account number.

@@ -61,10 +61,25 @@ fn read_csv(text: Str) -> List<Row> {
 // Returns false at the end of the file. A spreadsheet saves an empty row as a line of commas.
 fn next_filled_row(edit reader: csv.Reader) -> Bool {
   while reader.next() {
+    if reader.row.any(each => hides_a_row(each)) {
+      message = "a quote isn't closed, so its cell takes in another row"
+      fail Mistake { line: reader.line, message }
+    }
+
     if not reader.row.all(each => looks_blank(each)) { return true }
   }
 
   false
+}
+
+// Two stray quotes in a column of notes, such as ditto marks, are valid CSV for one long cell. It
+// runs over a line's end and takes in a cell of every other column, so a date and an event too.
+fn hides_a_row(text: Str) -> Bool {
+  if not text.has('\n') { return false }
+  pieces = text.split_in(ascii_set(",\n")).map(piece => unicode.trim(piece).lower_ascii())
+  pieces.size > Column.all.size
+    and pieces.any(piece => Date.parse(piece) is not none)
+    and pieces.any(piece => piece[..] is "move-in" | "transfer" | "move-out")
 }
 
 // Even a column that may be blank is required, or a misspelled `anchor` would go unnoticed.

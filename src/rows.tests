@@ -172,9 +172,10 @@ fn with_notes(column: Size, notes: [Text], ending: Str = "\n") -> Text {
 test "wherever its notes have stray quotes, a file that's accepted has all its rows" {
   (column, ending) = (each(0..8), each("\n", "\r\n"))
   expected = read(header + sample_rows.join("\n"))
+  pairs = [(`"`, `"`), (`"big`, `lock is 5"`), (`"paid, late`, `"ok"`), (`""`, `"ok"`)]
   for opens in 0..5 {
     for closes in opens + 1..5 {
-      for (opening, closing) in [(`"`, `"`), (`"big`, `lock is 5"`), (`"paid, late`, `"ok"`)] {
+      for (opening, closing) in pairs {
         var notes: List<Text> = List.filled(5, "x")
         notes[opens] = opening
         notes[closes] = closing
