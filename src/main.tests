@@ -45,6 +45,13 @@ test "a mistake anywhere in the file means no bills" with scenarios {
   })
 }
 
+test "a header with no rows is blamed, even below empty rows" with scenarios {
+  with_tool(() => {
+    expect run_command("-", input: "\n,,\n{header}")
+      == refusal(1, "line 3: there are no rows below the header")
+  })
+}
+
 test "a wrong command line exits with 2" with scenarios {
   with_tool(() => {
     expect run_command("x") == refusal(2, `"x": no such file or folder`)

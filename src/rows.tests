@@ -54,6 +54,16 @@ test "a file that isn't CSV text is refused" {
   expect complaint(concat([header, "\n", [0xe9]])) == "3: this isn't UTF-8 text"
 }
 
+test "a quote that's left open is blamed on its own row, and not on the next row to have one" {
+  file = """
+    {header}2024-01-01,"Lee, Ann,move-in,A1,,100,
+    2024-01-02,Bo,move-in,A2,,100,
+    2024-01-03,"Diaz, Cy",move-in,A3,,100,
+    """
+  expect complaint(file)
+    == "2: a quote in this row runs on to line 4, where there's text after a cell's closing quote"
+}
+
 test "a date has to exist" {
   date = each("2023-02-29", "2024-04-31", "1/31/2024", "2024-1-5")
   expect about_row("{date},Ann,move-out,A1,,,")
