@@ -52,6 +52,42 @@ test "a header with no rows is blamed, even below empty rows" with scenarios {
   })
 }
 
+// Expects the line that follows `above` to be blamed.
+fn expect_blame(above: Str, rest: Str) {
+  ran = run_command("-", input: "{above}{rest}")
+  expect ran.exit_code == 1 and ran.stdout == ""
+  expect ran.stderr.split(':').get(1) == " line {above.count("\n") + 1}"
+}
+
+test "any mistake is blamed on the line where its row begins, whatever is around it"
+    with scenarios {
+  gap = each("", "\n", ",,\r\n\r\n")
+  (name, note) = each(("Ann", ""), (`"Lee, Ann"`, `""`), ("Ann", "\"a\nb\""), ("Ann", `", Jr"`))
+  columns = "{header.trim()},note\n"
+  earlier = "{gap}2024-01-01,{name},move-in,A1,,100,,{note}\n{gap}"
+  later = "{gap}2024-01-03,{name},move-in,A3,,100,,{note}\n"
+  with_tool(() => {
+    expect_blame(gap, "{columns}{gap}")
+    for wrong in ["anchr", "anchor,rent", `"anchor`] {
+      expect_blame(gap, columns.replace("anchor", wrong) + earlier)
+    }
+
+    for row in [
+      `2024-01-02,"Bo,move-in,A2,,100,,`,
+      `2024-01-02,Bo",move-in,A2,,100,,`,
+      `2024-01-02,"Bo" Diaz,move-in,A2,,100,,`,
+      `2024-01-02,Bo,move-in,A2,,100,,"`,
+      "2024-01-02,Bo\r,move-in,A2,,100,,",
+      "2024-01-02,Bo,move-in,A2,,100",
+      "2024-01-32,Bo,move-in,A2,,100,,{note}",
+      "2024-01-02,Bo,move-in,A1,,100,,{note}",
+      "2024-01-02,Bo,move-out,A2,,,,{note}",
+    ] {
+      expect_blame("{gap}{columns}{earlier}", "{row}\n{later}")
+    }
+  })
+}
+
 test "a wrong command line exits with 2" with scenarios {
   with_tool(() => {
     expect run_command("x") == refusal(2, `"x": no such file or folder`)
