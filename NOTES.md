@@ -42,6 +42,7 @@
 - It's a mistake to fill in a cell that the row's event doesn't use, to put a control character in a
   cell that's read, or to have no rows at all.
 - Only one mistake is reported in a run. Rows after the `--through` date are checked too.
+- A row of several lines is reported by its first, except for text that isn't UTF-8.
 - For a shared unit, the line reported is the day's last that put one of its tenants there.
 - A period that is printed is printed whole, with any events in it after the `--through` date.
 - A unit that is entered and left on the same day has no lines, and nor has a period with no unit.

@@ -36,8 +36,7 @@ fn run(options: Options) {
   }
 
   events = rows.read(file)
-  latest = events.max_by(row => row.date)?.date
-    else fail rows.Mistake { line: 1, message: "there are no rows below the header" }
+  latest = events.max_by(row => row.date)?.date else panic("a file with no rows is refused")
   tenants = ledger.tenants_in(events)
   io.with_stdout(add => statement.write(tenants, options.through else latest, add)) catch e {
     fail Failure.write_failed("the output is incomplete: {e}")

@@ -21,12 +21,11 @@ pub data Mistake { line: Int, message: Text }
 
 pub fn Row.mistake(self, message: Str) -> Mistake { Mistake { line: @line, message } }
 
+// Returns at least one row.
 pub fn read(file: [u8]) -> List<Row> {
   text = file.utf8()
     else fail Mistake { line: first_line_not_utf8(file), message: "this isn't UTF-8 text" }
-  read_csv(text) catch csv.ParseError(e) {
-    fail Mistake { line: e.line, message: "{e.kind.message()}" }
-  }
+  read_csv(text)
 }
 
 fn first_line_not_utf8(file: [u8]) -> Int {
@@ -42,8 +41,9 @@ type Cells { line: Int, texts: [Text], positions: [Int] }
 fn read_csv(text: Str) -> List<Row> {
   var reader = csv.reader(text, ',')
   _ = next_filled_row(edit reader)  // An empty file is refused as a header with no columns.
+  header_line = reader.line
   names = reader.row.map(name => unicode.trim(name).lower_ascii())
-  positions = Column.all.map(column => position_of(column, names, reader.line))
+  positions = Column.all.map(column => position_of(column, names, header_line))
 
   var rows = List<Row>()
   while next_filled_row(edit reader) {
@@ -55,21 +55,41 @@ fn read_csv(text: Str) -> List<Row> {
     rows.push(read_row(cells))
   }
 
+  if rows.is_empty() {
+    fail Mistake { line: header_line, message: "there are no rows below the header" }
+  }
+
   rows
 }
 
 // Returns false at the end of the file. A spreadsheet saves an empty row as a line of commas.
 fn next_filled_row(edit reader: csv.Reader) -> Bool {
-  while reader.next() {
-    if reader.row.any(each => hides_a_row(each)) {
-      message = "a quote isn't closed, so its cell takes in another row"
-      fail Mistake { line: reader.line, message }
-    }
-
+  while next_row(edit reader) {
     if not reader.row.all(each => looks_blank(each)) { return true }
   }
 
   false
+}
+
+// A quote that's left open isn't noticed until the next one, which may be many rows on. So the line
+// to mend is where the row began, and not where the reader stopped.
+fn next_row(edit reader: csv.Reader) -> Bool {
+  has_row = reader.next() catch csv.ParseError(e) {
+    place = if e.line == reader.line {
+      ""
+    } else {
+      "a quote in this row runs on to line {e.line}, where "
+    }
+
+    fail Mistake { line: reader.line, message: "{place}{e.kind.message()}" }
+  }
+
+  if has_row and reader.row.any(each => hides_a_row(each)) {
+    message = "a quote isn't closed, so its cell takes in another row"
+    fail Mistake { line: reader.line, message }
+  }
+
+  has_row
 }
 
 // Two stray quotes in a column of notes, such as ditto marks, are valid CSV for one long cell. It

@@ -41,7 +41,8 @@ test "a spreadsheet's export is read" {
 }
 
 test "the header needs every column, once" {
-  expect complaint(header) == "accepted"
+  expect about_row("2024-01-31,Ann,move-in,A1,,100,") == "accepted"
+  expect complaint(header) == "1: there are no rows below the header"
   expect complaint("") == `1: the header has no "date" column`
   expect complaint(header.replace("anchor", "anchr")) == `1: the header has no "anchor" column`
   expect complaint("Rent,{header}") == "1: two columns have the same name"
@@ -142,7 +143,8 @@ test "an empty row is ignored, wherever it is and however many cells it has" {
 }
 
 test "a column's name may have the same spaces around it as a cell" {
-  expect complaint(header.replace("rent", "\u{a0}rent\u{a0}")) == "accepted"
+  row = "2024-01-31,Ann,move-in,A1,,100,"
+  expect complaint(header.replace("rent", "\u{a0}rent\u{a0}") + row) == "accepted"
 }
 
 test "a row that was cut short is refused" {
