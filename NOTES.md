@@ -3,11 +3,21 @@
 ## Open questions about the spec
 
 - **May a tenant's anchor ever change?** The spec gives each tenant one, so a tenant who leaves and
-  comes back keeps theirs, and a row that names a different one is refused.
+  comes back keeps theirs, and a row that names a different one is refused. To give someone who
+  returns a new anchor, the clerk has to list them under another name.
 - **Can the rent of a unit change during a stay?** The spec has no such event, so there is none. A
-  rent is set by a move-in or a transfer.
+  rent is set by a move-in or a transfer. A move-out and a move-in on the same day will change it,
+  with the right amounts, but the statement shows them as moves.
 - **How far is a tenant who hasn't left billed?** The spec doesn't say. The clerk can give a date,
   and otherwise it is the latest date in the file, so that the same file always gives the same bills.
+  So one tenant's notice for April bills everyone to April, and 2204 typed for 2024 bills everyone
+  for 180 years. The statement's first line gives the date. Should `--through` be required?
+- **Should names that are nearly the same be refused?** O'Neil and O’Neil, Işık and IŞIK, or units A1
+  and A01 are different names, as are a Latin A and a Cyrillic one. A move-in under such a spelling
+  opens a second account or lets the unit twice, with no warning. Only a list of the business's
+  tenants and units would catch them all.
+- **Should a file have to end with a line break?** Many editors leave it off, so it needn't. But
+  then a file that was cut short in its last cell is billed as it stands, with anchor 3 for 31.
 
 ## Rules that must always hold
 

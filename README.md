@@ -86,12 +86,13 @@ share the unit that it entered. That a whole file with no mistake is accepted is
 **Where the proofs stop.** They begin with rows that have been read, and end with bills that are yet
 to be printed. These are only tested:
 
-- Reading the file and the command line, and refusing a header or a cell that's wrong.
+- Reading the file and the command line, that no row is lost in reading, and refusing a header or a
+  cell that's wrong.
 - Which spellings are the same name. The proofs compare names as the code does.
 - That rows of one date take effect in the file's order, and the order in which tenants, and the
   lines of a bill, are listed.
-- Which of several mistakes is reported, its wording, which row is blamed for a shared unit, and
-  that a mistake leaves nothing printed.
+- Which of several mistakes is reported, its wording, the line that it names, and that a mistake
+  leaves nothing printed.
 - The default `--through` date, and printing the statement, with its tenant and grand totals.
 
 The proofs are about runs that finish, and don't rule out a panic. Lookups and arithmetic that the
@@ -100,4 +101,5 @@ compiler couldn't prove safe are checked at run time.
 **The tests** have examples, and an independent day-by-day model. Stays and refusals are compared
 with it for every three rows of a business with two tenants, two units and two dates. The command's
 tables, totals and refusals are compared with it on generated histories of three tenants, with units
-that change hands, rows out of order, and a slip in each row in turn.
+that change hands, rows out of order, and a slip in each row in turn. Names are tried with every
+invisible character and kind of space, and notes with stray quotes in every column.
