@@ -2,22 +2,7 @@
 
 ## Open questions about the spec
 
-- **May a tenant's anchor ever change?** The spec gives each tenant one, so a tenant who leaves and
-  comes back keeps theirs, and a row that names a different one is refused. To give someone who
-  returns a new anchor, the clerk has to list them under another name.
-- **Can the rent of a unit change during a stay?** The spec has no such event, so there is none. A
-  rent is set by a move-in or a transfer. A move-out and a move-in on the same day will change it,
-  with the right amounts, but the statement shows them as moves.
-- **How far is a tenant who hasn't left billed?** The spec doesn't say. The clerk can give a date,
-  and otherwise it is the latest date in the file, so that the same file always gives the same bills.
-  So one tenant's notice for April bills everyone to April, and 2204 typed for 2024 bills everyone
-  for 180 years. The statement's first line gives the date. Should `--through` be required?
-- **Should names that are nearly the same be refused?** O'Neil and O’Neil, Işık and IŞIK, or units A1
-  and A01 are different names, as are a Latin A and a Cyrillic one. A move-in under such a spelling
-  opens a second account or lets the unit twice, with no warning. Only a list of the business's
-  tenants and units would catch them all.
-- **Should a file have to end with a line break?** Many editors leave it off, so it needn't. But
-  then a file that was cut short in its last cell is billed as it stands, with anchor 3 for 31.
+None.
 
 ## Rules that must always hold
 
@@ -31,6 +16,10 @@
    costs more than the monthly rent, and I am never credited more than I was charged.
 6. A file with a mistake in it produces no bills, and the clerk is told which line to mend.
 7. No unit is paid for twice on one day, whether by one tenant or by two.
+8. However I cut the calendar into back-to-back runs, each charge and credit is in exactly one, at
+   its amount on the statement. Each run's "Billed before" is the previous run's "Billed through".
+9. Valid rows dated after a run's last day never change its lines or figures.
+10. A run's table and CSV have the same lines, which add up to its total.
 
 ## Other rules that a user would notice
 
@@ -51,10 +40,17 @@
   tenants to have one unit at the end of a day. A unit may be let again on the day that it's left.
 - It's a mistake to fill in a cell that the row's event doesn't use, to put a control character in a
   cell that's read, or to have no rows at all.
-- Only one mistake is reported in a run. Rows after the `--through` date are checked too.
+- Only one mistake is reported at a time. The whole file is checked, whatever the dates or tenant.
+- A wrong option is reported ahead of a mistake in the file, and that ahead of an unknown `--tenant`.
 - A row of several lines is reported by its first, except for text that isn't UTF-8.
 - For a shared unit, the line reported is the day's last that put one of its tenants there.
-- A period that is printed is printed whole, with any events in it after the `--through` date.
+- A statement prints a period whole, with any events in it after the `--through` date. A run doesn't,
+  so its "Billed through" can differ from the total of a statement with the same `--through`.
+- A run shows a tenant who has a line in it, even one of 0.00, and no other. It names a period on
+  the first of its lines that is shown, and has no Period total rows.
+- A `--tenant` is known if they have any row in the file, even one dated after `--through`.
+- With `--csv`, standard error gets the run as it would be printed, less its tenants. Losing that is
+  lost output too. The closing figures are printed only once all the rows have been written.
 - A unit that is entered and left on the same day has no lines, and nor has a period with no unit.
 - Leaving a unit on a billing day shows no credit, since that period was never charged for it.
 - Tenants are listed in the order that they first moved in.

@@ -52,6 +52,18 @@ Those rows are billed like this. [examples/tenants.txt](examples/tenants.txt) is
 
 Every statement begins by stating these choices and the input layout.
 
+## Limits
+
+- A statement needs no `--through`, so one future date in the file bills everyone up to it, as does
+  2204 typed for 2024. The statement's first line gives the date.
+- Names that are nearly the same are different names, with no warning. A move-in as O’Neil for
+  O'Neil opens a second account, and one to A01 for A1 can let the unit twice.
+- A file needn't end with a line break. So one that was cut short in its last cell is billed as it
+  stands, as with anchor 3 for 31.
+- An anchor never changes, even for a tenant who leaves and comes back. To give them a new one, list
+  them under another name.
+- A rent is changed by a move-out and a move-in on one day, and is shown as those two moves.
+
 ## What's proved, and what's tested
 
 **From rows to stays.** For any rows that are accepted, in any order, it's proved that:
