@@ -42,6 +42,27 @@ Those rows are billed like this. [examples/tenants.txt](examples/tenants.txt) is
                               Period total                                       60.00
     Tenant total                                                                342.76
 
+## Runs
+
+    tmp/main examples/tenants.csv --from 2024-02-01 --through 2024-02-29
+
+With `--from`, it prints a *run* in place of the statement: just the lines whose From date is between
+the two dates, both included, whenever their period began. Tenants with no such line are left out.
+
+    Ann Lee, anchor day 31
+    Period                    Item             Unit  From         Days    Rent  Amount
+    2024-01-31 to 2024-02-28  Transfer credit  A1    2024-02-10  19/29  100.00  -65.52
+                              Transfer charge  B2    2024-02-10  19/29  150.00   98.28
+    2024-02-29 to 2024-03-30  Rent charge      B2    2024-02-29  31/31  150.00  150.00
+    Tenant total                                                                182.76
+
+    Billed before 2024-02-01: 100.00
+    Total for this run: 182.76
+    Billed through 2024-02-29: 282.76
+
+Begin each run on the day after the last one ended. If its "Billed before" isn't the last run's
+"Billed through", an earlier row was added or changed.
+
 ## How it bills
 
 - Rent is charged in advance, to the end of the period. Leaving a unit credits the rest of it.

@@ -1,13 +1,16 @@
 // prorate FILE [--through DATE]
+// prorate FILE --from DATE --through DATE
 //
 // rows.stet reads the file, ledger.stet turns its rows into tenants, and statement.stet prints
-// their bills. The rules about money are in calendar.stet, proration.stet and tenants.stet.
+// their bills, or the part of them that runs.stet picks. The rules about money are in
+// calendar.stet, proration.stet and tenants.stet.
 import cli
 import io
 import system
 import ./calendar { BillableDate }
 import ./ledger
 import ./rows
+import ./runs { Dates }
 import ./statement
 
 // Prints each billing period's rent charges and credits, prorated to the cent.
@@ -23,9 +26,15 @@ import ./statement
 data Options {
   file: cli.FileOrDash,
   through: BillableDate?,  // bill the periods that begin by this date (default: the file's latest)
+  from: BillableDate?,     // print a run: just the lines dated from this date to --through
 }
+  where from is none or through is not none, "--from needs --through",
+    not (from is some(first) and through is some(last) and first > last),
+    "--from is later than --through"
 
-Options is cli.Cli { file as "FILE", through as "--through DATE" }
+Options is cli.Cli {
+  file as "FILE", through as "--through DATE", from as "--from DATE"
+}
 
 type Failure = read_failed(Text) | write_failed(Text)
 
@@ -38,7 +47,11 @@ fn run(options: Options) {
   events = rows.read(file)
   latest = events.max_by(row => row.date)?.date else panic("a file with no rows is refused")
   tenants = ledger.tenants_in(events)
-  io.with_stdout(add => statement.write(tenants, options.through else latest, add)) catch e {
+  through = options.through else latest
+  io.with_stdout(add => match options.from {
+    some(from) => statement.write_run(tenants, Dates { from, through }, add)
+    none => statement.write(tenants, through, add)
+  }) catch e {
     fail Failure.write_failed("the output is incomplete: {e}")
   }
 }

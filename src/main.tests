@@ -139,12 +139,18 @@ fn expect_as_model(year: Year, entries: [Entry], through: Int?) {
     return
   }
 
-  expect ran.exit_code == 0 and ran.stderr == ""
   last = through else latest
+  expect body_of(ran) == model.statement_of(days, accounts, last)
+  expect ran.stdout.lines()[0]
+    == "Rent for the billing periods that begin on or before {days[last].text}"
+}
+
+// Expects the command to have worked. Returns its lines below the choices, with single spaces.
+fn body_of(ran: CommandResult) -> List<Text> {
+  expect ran.exit_code == 0 and ran.stderr == ""
   lines = ran.stdout.lines().map(line => line.words().list().join(" "))
-  expect lines[0] == "Rent for the billing periods that begin on or before {days[last].text}"
   last_choice = lines.find_where(line => line.starts_with("Move-outs:")) else panic("no choices")
-  expect lines[last_choice + 2..] == model.statement_of(days, accounts, last)
+  copy lines[last_choice + 2..]
 }
 
 // From before a history's first period until after its last row.
@@ -173,5 +179,133 @@ test "a slip in any row is refused or billed as the model has it" (
       histories.make_slip(edit slipped, at, slip)
       expect_as_model(year, slipped, through)
     }
+  })
+}
+
+// What is printed under this first line. The choices are those of the example's statement.
+fn page(first_line: Str, body: Str) -> Text {
+  choices = example_statement.utf8_lossy().split_text("\n\n").list()[1]
+  "{first_line}\n\n{choices}\n\n{body}\n"
+}
+
+test "a run has the lines between its dates, whenever their period began" with scenarios {
+  body = """
+    Ann Lee, anchor day 31
+    Period                    Item             Unit  From         Days    Rent  Amount
+    2024-01-31 to 2024-02-28  Transfer credit  A1    2024-02-10  19/29  100.00  -65.52
+                              Transfer charge  B2    2024-02-10  19/29  150.00   98.28
+    2024-02-29 to 2024-03-30  Rent charge      B2    2024-02-29  31/31  150.00  150.00
+    Tenant total                                                                182.76
+
+    Billed before 2024-02-01: 100.00
+    Total for this run: 182.76
+    Billed through 2024-02-29: 282.76
+    """
+  with_tool(() => {
+    expect run_command("in --from 2024-02-01 --through 2024-02-29")
+      == CommandResult { stdout: page("Charges and credits dated 2024-02-01 to 2024-02-29", body) }
+  })
+}
+
+test "a run of one day shows 0.00 and -0.05, and counts a tenant who is left out" with scenarios {
+  input = header + """
+    2024-01-01,Cy Park,move-in,D1,,50.00,
+    2024-02-01,Cy Park,move-out,D1,,,
+    2024-04-01,Di Roy,move-in,L7,,1.50,
+    2024-04-30,Di Roy,move-out,L7,,,
+    2024-03-31,Ed Fox,move-in,E5,,0.00,
+    2024-05-01,Ed Fox,transfer,E5,E6,90.00,
+    """
+  body = """
+    Ed Fox, anchor day 31
+    Period                    Item         Unit  From         Days  Rent  Amount
+    2024-04-30 to 2024-05-30  Rent charge  E5    2024-04-30  31/31  0.00    0.00
+    Tenant total                                                            0.00
+
+    Di Roy, anchor day 1
+    Period                    Item             Unit  From        Days  Rent  Amount
+    2024-04-01 to 2024-04-30  Move-out credit  L7    2024-04-30  1/30  1.50   -0.05
+    Tenant total                                                              -0.05
+
+    Billed before 2024-04-30: 51.50
+    Total for this run: -0.05
+    Billed through 2024-04-30: 51.45
+    """
+  with_tool(() => {
+    expect run_command("- --from 2024-04-30 --through 2024-04-30", input: input)
+      == CommandResult { stdout: page("Charges and credits dated 2024-04-30 to 2024-04-30", body) }
+  })
+}
+
+test "a run with no lines still has its closing figures" with scenarios {
+  body = """
+    Billed before 0001-01-01: 0.00
+    Total for this run: 0.00
+    Billed through 2024-01-30: 0.00
+    """
+  with_tool(() => {
+    expect run_command("in --from 0001-01-01 --through 2024-01-30")
+      == CommandResult { stdout: page("Charges and credits dated 0001-01-01 to 2024-01-30", body) }
+  })
+}
+
+test "a run's figures are exact beyond the largest rent, on either side of zero" with scenarios {
+  input = header + """
+    2024-04-01,Ann,move-in,a,,92233720368547758.07,
+    2024-04-01,Ann,move-in,b,,92233720368547758.07,
+    2024-04-02,Ann,move-out,a,,,
+    2024-04-02,Ann,move-out,b,,,
+    """
+  with_tool(() => {
+    expect run_command("- --from 2024-04-02 --through 9998-12-31", input: input).stdout
+        .lines()
+        .last_items(3)
+      == [
+        "Billed before 2024-04-02: 184467440737095516.14",
+        "Total for this run: -178318526045858998.94",
+        "Billed through 9998-12-31: 6148914691236517.20",
+      ]
+  })
+}
+
+test "a run needs two dates, in order" with scenarios {
+  with_tool(() => {
+    expect run_command("in --from 2024-02-01") == refusal(2, "--from needs --through (see --help)")
+    expect run_command("in --from 2024-02-02 --through 2024-02-01")
+      == refusal(2, "--from is later than --through (see --help)")
+    expect run_command("in --from 2024-02-30 --through 2024-03-31")
+      == refusal(2, "--from must be a date, such as 2026-01-02 (see --help)")
+    expect run_command("in --from 0000-12-31 --through 2024-03-31")
+      == refusal(2, "--from: must be in the years 0001 to 9998 (see --help)")
+  })
+}
+
+test "a mistake after a run's last day is still refused" with scenarios {
+  with_tool(() => {
+    input = "{example.utf8_lossy()}2024-09-01,Bo Diaz,move-out,C3,,,\n"
+    expect run_command("- --from 2024-02-01 --through 2024-02-29", input: input)
+      == refusal(1, "line 7: Bo Diaz isn't in unit C3 on 2024-09-01")
+  })
+}
+
+// A day on which something is likely to be billed, or the day before or after it.
+data Cut { row: u8, months_later: Int where 0 <= it <= 1, nudge: Int where -1 <= it <= 1 }
+
+// Returns a position among the model's days.
+fn Cut.day_among(self, entries: [Entry]) -> Int {
+  entries[Int(@row) % entries.size].day + 30 * @months_later + @nudge
+}
+
+test "a business's run matches the model" (year: Year, steps: Steps, one: Cut, other: Cut)
+    with scenarios {
+  (days, entries) = (model.days_around(year), histories.entries_for(steps))
+  if entries.is_empty() { return }
+  ends = [one.day_among(entries), other.day_among(entries)].sorted()
+  (from, through) = (ends[0], ends[1])
+  options = "- --from {days[from].text} --through {days[through].text}"
+  accounts = model.accounts_of(days, entries)
+  with_tool(() => {
+    ran = run_command(options, input: model.file_of(days, entries))
+    expect body_of(ran) == model.run_of(days, accounts, from, through)
   })
 }

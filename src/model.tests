@@ -36,11 +36,17 @@ pub fn dollars(cents: Int) -> Text {
   "{if cents < 0 { "-" } else { "" }}{cents.abs() / 100}.{(cents.abs() % 100).zero_pad(2)}"
 }
 
-// One tenant's table below its headings, with single spaces between words, and its total.
-pub data Table { lines: List<Text>, cents: Int }
+// A charge or a credit. `day`, `start` and `end` are positions among the days, and `end` is the day
+// after its period.
+pub data Posting { item: Text, unit: Text, day: Int, start: Int, end: Int, rent: Int, cents: Int }
+
+// One tenant's table below its headings, with single spaces between words, its total, and the
+// charges and credits in it.
+pub data Table { lines: List<Text>, cents: Int, postings: List<Posting> }
 
 pub fn model_table(days: [ModelDay], anchor: Int, holdings: [Holding], through: Int) -> Table {
   var due_days = List<Int>(), table_lines = List<Text>(), tenant_total = 0
+  var postings = List<Posting>()
   for at, each in days {
     if each.day == anchor or (each.ends_month and each.day < anchor) { due_days.push(at) }
   }
@@ -62,6 +68,16 @@ pub fn model_table(days: [ModelDay], anchor: Int, holdings: [Holding], through: 
         item = if has { "{cause} charge" } else { "{holding.went_by} credit" }
         share = "{end - today}/{end - start} {dollars(holding.cents)}"
         lines.push("{item} {holding.unit} {days[today].text} {share} {dollars(amount)}")
+        postings.push(Posting {
+          item,
+          unit: holding.unit,
+          day: today,
+          start,
+          end,
+          rent: holding.cents,
+          cents: amount,
+        })
+
         total += amount
       }
     }
@@ -72,7 +88,11 @@ pub fn model_table(days: [ModelDay], anchor: Int, holdings: [Holding], through: 
     tenant_total += total
   }
 
-  Table { lines: table_lines + ["Tenant total {dollars(tenant_total)}"], cents: tenant_total }
+  Table {
+    lines: table_lines + ["Tenant total {dollars(tenant_total)}"],
+    cents: tenant_total,
+    postings,
+  }
 }
 
 pub type Kind = move_in | transfer | move_out
@@ -202,4 +222,41 @@ pub fn statement_of(days: [ModelDay], accounts: [Account], through: Int) -> List
   }
 
   lines + ["Total for all tenants: {dollars(cents)}"]
+}
+
+// Everything that the account is billed, taken from a statement that goes on well past any run.
+fn Account.postings(self, days: [ModelDay]) -> List<Posting> {
+  model_table(days, @anchor, @holdings, days.size - 40).postings
+}
+
+// Returns the run's lines from the first tenant on, with single spaces between words.
+pub fn run_of(days: [ModelDay], accounts: [Account], from: Int, through: Int) -> List<Text> {
+  var lines = List<Text>(), before = 0, total = 0
+  for account in accounts {
+    postings = account.postings(days)
+    before += postings.filter(each => each.day < from).sum(each => each.cents)
+    shown = postings.filter(each => from <= each.day <= through)
+    if shown.is_empty() { continue }
+
+    lines.push("{account.name}, anchor day {account.anchor}")
+    lines.push("Period Item Unit From Days Rent Amount")
+    for at, each in shown {
+      is_first = at == 0 or shown[at - 1].start != each.start
+      period = if is_first { "{days[each.start].text} to {days[each.end - 1].text} " } else { "" }
+      share = "{each.end - each.day}/{each.end - each.start} {dollars(each.rent)}"
+      lines.push(
+        "{period}{each.item} {each.unit} {days[each.day].text} {share} {dollars(each.cents)}"
+      )
+    }
+
+    cents = shown.sum(each => each.cents)
+    lines.extend(["Tenant total {dollars(cents)}", ""])
+    total += cents
+  }
+
+  lines + [
+    "Billed before {days[from].text}: {dollars(before)}",
+    "Total for this run: {dollars(total)}",
+    "Billed through {days[through].text}: {dollars(before + total)}",
+  ]
 }

@@ -2,7 +2,8 @@
 import unicode
 import ./calendar { BillableDate }
 import ./proration { Line }
-import ./tenants { Bill, Tenant }
+import ./runs { Dates, Totals }
+import ./tenants { Bill, Tenant, total_of }
 
 // The spec leaves these choices to the builder, and has every statement say what they are.
 const choices = """
@@ -26,17 +27,40 @@ pub fn write<E>(all_tenants: [Tenant], through: BillableDate, add: fn([u8]) fail
   var total: i128 = 0
   for tenant in all_tenants {
     bills = tenant.bills(through)
-    add("\n{tenant.name}, anchor day {tenant.anchor}\n")
-    add(if bills.is_empty() { "Nothing to bill.\n" } else { table_of(bills) })
+    add(heading_of(tenant))
+    add(
+      if bills.is_empty() { "Nothing to bill.\n" } else { table_of(bills, has_period_totals: true) }
+    )
     total += total_of(bills)
   }
 
   add("\nTotal for all tenants: {money_text(total)}\n")
 }
 
-fn total_of(bills: [Bill]) -> i128 { bills.sum(bill => bill.total()) }
+// Passes the run to `add`, a tenant at a time.
+pub fn write_run<E>(all_tenants: [Tenant], dates: Dates, add: fn([u8]) fails E) {
+  add(run_opening(dates))
+  totals = runs.for_each_tenant(all_tenants, dates, (tenant, bills) => {
+    add(heading_of(tenant))
+    add(table_of(bills, has_period_totals: false))
+  })
 
-fn table_of(bills: [Bill]) -> Text {
+  add(run_closing(dates, totals))
+}
+
+fn run_opening(dates: Dates) -> Text {
+  "Charges and credits dated {dates.from} to {dates.through}\n\n{choices}\n"
+}
+
+fn run_closing(dates: Dates, totals: Totals) -> Text {
+  "\nBilled before {dates.from}: {money_text(totals.before)}\n"
+    + "Total for this run: {money_text(totals.within)}\n"
+    + "Billed through {dates.through}: {money_text(totals.before + totals.within)}\n"
+}
+
+fn heading_of(tenant: Tenant) -> Text { "\n{tenant.name}, anchor day {tenant.anchor}\n" }
+
+fn table_of(bills: [Bill], has_period_totals: Bool) -> Text {
   var rows: List<List<Text>> = [headings]
   for bill in bills {
     for at, line in bill.lines {
@@ -51,7 +75,9 @@ fn table_of(bills: [Bill]) -> Text {
       ])
     }
 
-    rows.push(["", "Period total", "", "", "", "", money_text(bill.total())])
+    if has_period_totals {
+      rows.push(["", "Period total", "", "", "", "", money_text(bill.total())])
+    }
   }
 
   rows.push(["Tenant total", "", "", "", "", "", money_text(total_of(bills))])
@@ -60,9 +86,8 @@ fn table_of(bills: [Bill]) -> Text {
 
 fn item_name(line: Line) -> Text { "{line.event?.title else "Rent"} {line.side.name}" }
 
-// A total is never negative, and may be too large for a Money.
+// A total may be too large for a Money.
 fn money_text(cents: i128) -> Text {
-  require cents >= 0
-
-  "{cents / 100}.{Int(cents % 100).zero_pad(2)}"
+  (sign, size) = if cents < 0 { ("-", -cents) } else { ("", cents) }
+  "{sign}{size / 100}.{Int(size % 100).zero_pad(2)}"
 }

@@ -178,3 +178,6 @@ pub fn Bill.total(self) -> i128 {
   for line in @lines { cents += line.amount.units }
   cents
 }
+
+// In cents.
+pub fn total_of(bills: [Bill]) -> i128 { bills.sum(bill => bill.total()) }
