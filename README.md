@@ -63,6 +63,14 @@ the two dates, both included, whenever their period began. Tenants with no such 
 Begin each run on the day after the last one ended. If its "Billed before" isn't the last run's
 "Billed through", an earlier row was added or changed.
 
+Add `--csv` to get the same lines for the books. Standard output then has only the rows, and the
+first line, the choices and the three closing lines go to standard error.
+
+    date,tenant,unit,item,period_start,period_end,days,period_days,rent,amount
+    2024-02-10,Ann Lee,A1,Transfer credit,2024-01-31,2024-02-28,19,29,100.00,-65.52
+
+Names are written unaltered, so a spreadsheet may take one that begins with `=` for a formula.
+
 ## How it bills
 
 - Rent is charged in advance, to the end of the period. Leaving a unit credits the rest of it.

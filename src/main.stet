@@ -1,5 +1,5 @@
 // prorate FILE [--through DATE]
-// prorate FILE --from DATE --through DATE
+// prorate FILE --from DATE --through DATE [--csv]
 //
 // rows.stet reads the file, ledger.stet turns its rows into tenants, and statement.stet prints
 // their bills, or the part of them that runs.stet picks. The rules about money are in
@@ -10,8 +10,9 @@ import system
 import ./calendar { BillableDate }
 import ./ledger
 import ./rows
-import ./runs { Dates }
+import ./runs { Dates, Totals }
 import ./statement
+import ./tenants { Tenant }
 
 // Prints each billing period's rent charges and credits, prorated to the cent.
 //
@@ -27,8 +28,10 @@ data Options {
   file: cli.FileOrDash,
   through: BillableDate?,  // bill the periods that begin by this date (default: the file's latest)
   from: BillableDate?,     // print a run: just the lines dated from this date to --through
+  csv: Bool,               // print the run as CSV, with its totals on standard error
 }
   where from is none or through is not none, "--from needs --through",
+    from is not none or not csv, "--csv needs --from",
     not (from is some(first) and through is some(last) and first > last),
     "--from is later than --through"
 
@@ -47,12 +50,31 @@ fn run(options: Options) {
   events = rows.read(file)
   latest = events.max_by(row => row.date)?.date else panic("a file with no rows is refused")
   tenants = ledger.tenants_in(events)
-  through = options.through else latest
-  io.with_stdout(add => match options.from {
-    some(from) => statement.write_run(tenants, Dates { from, through }, add)
-    none => statement.write(tenants, through, add)
-  }) catch e {
+  print(tenants, options.through else latest, options) catch io.Error(e) {
     fail Failure.write_failed("the output is incomplete: {e}")
+  }
+}
+
+fn print(tenants: [Tenant], through: BillableDate, options: Options) {
+  match options.from {
+    none => io.with_stdout(add => statement.write(tenants, through, add))
+    some(from) if options.csv => print_csv(tenants, Dates { from, through })
+    some(from) => io.with_stdout(add => statement.write_run(tenants, Dates { from, through }, add))
+  }
+}
+
+// Standard output gets only the rows. The closing figures wait until all of those are written.
+fn print_csv(tenants: [Tenant], dates: Dates) {
+  write_stderr(statement.run_opening(dates))
+  var totals = Totals {}
+  io.with_stdout(add => totals = statement.write_csv(tenants, dates, add))
+  write_stderr(statement.run_closing(dates, totals))
+}
+
+// io.print_error would ignore a failure, and the clerk needs these figures.
+fn write_stderr(text: Str) {
+  if Stderr.write(text) is :failed(reason) {
+    fail Failure.write_failed("standard error is incomplete: {reason}")
   }
 }
 

@@ -268,6 +268,51 @@ test "a run's figures are exact beyond the largest rent, on either side of zero"
   })
 }
 
+const csv_header = "date,tenant,unit,item,period_start,period_end,days,period_days,rent,amount"
+
+test "--csv prints only a run's rows, and the rest goes to standard error" with scenarios {
+  input = header + """
+    2027-01-31,"Lee, Ann",move-in,A1,,100.00,
+    2027-02-20,"Bo ""Red"" Diaz",move-in,C3,,79.99,1
+    2027-03-10,"Lee, Ann",transfer,A1,B2,100.00,
+    2027-03-16,"Bo ""Red"" Diaz",move-out,C3,,,
+    2027-04-02,"Lee, Ann",move-out,B2,,,
+    """
+  csv_rows = """
+    2027-02-28,"Lee, Ann",A1,Rent charge,2027-02-28,2027-03-30,31,31,100.00,100.00
+    2027-03-10,"Lee, Ann",A1,Transfer credit,2027-02-28,2027-03-30,21,31,100.00,-67.74
+    2027-03-10,"Lee, Ann",B2,Transfer charge,2027-02-28,2027-03-30,21,31,100.00,67.74
+    2027-03-31,"Lee, Ann",B2,Rent charge,2027-03-31,2027-04-29,30,30,100.00,100.00
+    2027-03-01,"Bo ""Red"" Diaz",C3,Rent charge,2027-03-01,2027-03-31,31,31,79.99,79.99
+    2027-03-16,"Bo ""Red"" Diaz",C3,Move-out credit,2027-03-01,2027-03-31,16,31,79.99,-41.29
+    """
+  closing = """
+    Billed before 2027-02-28: 125.71
+    Total for this run: 238.70
+    Billed through 2027-03-31: 364.41
+    """
+  with_tool(() => {
+    expect run_command("- --from 2027-02-28 --through 2027-03-31 --csv", input: input)
+      == CommandResult {
+        stdout: "{csv_header}\n{csv_rows}\n",
+        stderr: page("Charges and credits dated 2027-02-28 to 2027-03-31", closing),
+      }
+
+    expect run_command("in --from 2020-01-01 --through 2020-01-01 --csv").stdout == "{csv_header}\n"
+    expect run_command("in --through 2024-02-29 --csv")
+      == refusal(2, "--csv needs --from (see --help)")
+  })
+}
+
+test "--csv quotes just the names that hold a comma or a quote, and alters none" with scenarios {
+  cell = each(`"a,b"`, `"5' x 10"""`, `""""`, "O'Neil; Jr", "=1+1", "-5", "\u{feff}Éva  Lee", `\.`)
+  with_tool(() => {
+    input = "{header}2024-01-01,{cell},move-in,{cell},,1250,"
+    expect run_command("- --from 2024-01-01 --through 2024-01-01 --csv", input: input).stdout
+      == "{csv_header}\n2024-01-01,{cell},{cell},Move-in charge,2024-01-01,2024-01-31,31,31,1250.00,1250.00\n"
+  })
+}
+
 test "a run needs two dates, in order" with scenarios {
   with_tool(() => {
     expect run_command("in --from 2024-02-01") == refusal(2, "--from needs --through (see --help)")
@@ -296,8 +341,12 @@ fn Cut.day_among(self, entries: [Entry]) -> Int {
   entries[Int(@row) % entries.size].day + 30 * @months_later + @nudge
 }
 
-test "a business's run matches the model" (year: Year, steps: Steps, one: Cut, other: Cut)
-    with scenarios {
+test "a business's run matches the model, as a table and as CSV" (
+  year: Year,
+  steps: Steps,
+  one: Cut,
+  other: Cut,
+) with scenarios {
   (days, entries) = (model.days_around(year), histories.entries_for(steps))
   if entries.is_empty() { return }
   ends = [one.day_among(entries), other.day_among(entries)].sorted()
@@ -305,7 +354,13 @@ test "a business's run matches the model" (year: Year, steps: Steps, one: Cut, o
   options = "- --from {days[from].text} --through {days[through].text}"
   accounts = model.accounts_of(days, entries)
   with_tool(() => {
-    ran = run_command(options, input: model.file_of(days, entries))
-    expect body_of(ran) == model.run_of(days, accounts, from, through)
+    input = model.file_of(days, entries)
+    expected = model.run_of(days, accounts, from, through)
+    expect body_of(run_command(options, input: input)) == expected
+
+    ran = run_command("{options} --csv", input: input)
+    expect ran.exit_code == 0
+    expect ran.stdout == "{csv_header}\n{model.csv_of(days, accounts, from, through)}"
+    expect ran.stderr.ends_with("\n\n{expected.last_items(3).join("\n")}\n")
   })
 }

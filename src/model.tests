@@ -260,3 +260,19 @@ pub fn run_of(days: [ModelDay], accounts: [Account], from: Int, through: Int) ->
     "Billed through {days[through].text}: {dollars(before + total)}",
   ]
 }
+
+// Returns the run's CSV rows. No name here needs quotes.
+pub fn csv_of(days: [ModelDay], accounts: [Account], from: Int, through: Int) -> Text {
+  var rows = ""
+  for account in accounts {
+    for each in account.postings(days) {
+      if each.day < from or each.day > through { continue }
+      period = "{days[each.start].text},{days[each.end - 1].text}"
+      share = "{each.end - each.day},{each.end - each.start},{dollars(each.rent)}"
+      what = "{account.name},{each.unit},{each.item}"
+      rows += "{days[each.day].text},{what},{period},{share},{dollars(each.cents)}\n"
+    }
+  }
+
+  rows
+}

@@ -1,6 +1,6 @@
 // Lays out the bills for the clerk.
 import unicode
-import ./calendar { BillableDate }
+import ./calendar { BillableDate, Period }
 import ./proration { Line }
 import ./runs { Dates, Totals }
 import ./tenants { Bill, Tenant, total_of }
@@ -48,11 +48,32 @@ pub fn write_run<E>(all_tenants: [Tenant], dates: Dates, add: fn([u8]) fails E) 
   add(run_closing(dates, totals))
 }
 
-fn run_opening(dates: Dates) -> Text {
+// Passes just the run's lines to `add`, as CSV. Its opening and closing are left to the caller.
+pub fn write_csv<E>(all_tenants: [Tenant], dates: Dates, add: fn([u8]) fails E) -> Totals {
+  add("date,tenant,unit,item,period_start,period_end,days,period_days,rent,amount\n")
+  runs.for_each_tenant(all_tenants, dates, (tenant, bills) => {
+    for bill in bills {
+      for line in bill.lines { add(csv_row(tenant, bill.period, line)) }
+    }
+  })
+}
+
+fn csv_row(tenant: Tenant, period: Period, line: Line) -> Text {
+  "{line.first_day},{csv_cell(tenant.name)},{csv_cell(line.unit)},{item_name(line)},"
+    + "{period.start},{period.last_day()},{line.days},{period.length()},{line.rent},{line.amount}\n"
+}
+
+// A name never has a line break. csv.Writer isn't used, since it would also quote a name that
+// begins with a byte-order mark, as a pasted one can.
+fn csv_cell(name: Str) -> Text {
+  if name.has(',') or name.has('"') { "\"{name.replace(`"`, `""`)}\"" } else { name }
+}
+
+pub fn run_opening(dates: Dates) -> Text {
   "Charges and credits dated {dates.from} to {dates.through}\n\n{choices}\n"
 }
 
-fn run_closing(dates: Dates, totals: Totals) -> Text {
+pub fn run_closing(dates: Dates, totals: Totals) -> Text {
   "\nBilled before {dates.from}: {money_text(totals.before)}\n"
     + "Total for this run: {money_text(totals.within)}\n"
     + "Billed through {dates.through}: {money_text(totals.before + totals.within)}\n"

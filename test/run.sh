@@ -31,6 +31,16 @@ expect_text out 'Total for all tenants: 300.03'
 if [ -w /dev/full ]; then
   expect_exit 3 sh -c '"$PROGRAM" in > /dev/full'
   expect_text err 'the output is incomplete'
+
+  run='--from 2023-02-01 --through 2023-02-28'
+  expect_exit 3 sh -c '"$PROGRAM" in $0 > /dev/full' "$run"
+  expect_text err 'the output is incomplete'
+
+  # Closing figures would vouch for rows that were lost.
+  expect_exit 3 sh -c '"$PROGRAM" in $0 --csv > /dev/full' "$run"
+  expect_text err 'the output is incomplete'
+  if grep -q 'Billed' err; then echo "closing figures for lost rows: $(cat err)"; exit 1; fi
+  expect_exit 3 sh -c '"$PROGRAM" in $0 --csv 2> /dev/full' "$run"
 fi
 
 echo '2023-03-01,Ann,move-out,A1,,,' >> in
