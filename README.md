@@ -11,8 +11,11 @@ billed on the last day of February, and on the 31st again in March.
     tmp/main examples/tenants.csv --through 2024-06-30
 
 It prints every billing period that begins on or before the `--through` date, which by default is
-the latest date in the file. Give `-` as the file to read standard input. The exit code is 1 for a
-mistake in the file, 2 for a wrong option or a file that can't be read, and 3 if output was lost.
+the latest date in the file. Give `-` as the file to read standard input. `--tenant NAME` limits a
+statement or a [run](#runs), with its totals, to one tenant. The whole file is still checked.
+
+The exit code is 1 for a mistake in the file, 2 for a wrong option, a file that can't be read or a
+`--tenant` who has no row in it, and 3 if output was lost.
 
 The file is CSV, with one row for each event:
 

@@ -1,5 +1,5 @@
-// prorate FILE [--through DATE]
-// prorate FILE --from DATE --through DATE [--csv]
+// prorate FILE [--through DATE] [--tenant NAME]
+// prorate FILE --from DATE --through DATE [--csv] [--tenant NAME]
 //
 // rows.stet reads the file, ledger.stet turns its rows into tenants, and statement.stet prints
 // their bills, or the part of them that runs.stet picks. The rules about money are in
@@ -9,6 +9,7 @@ import io
 import system
 import ./calendar { BillableDate }
 import ./ledger
+import ./names
 import ./rows
 import ./runs { Dates, Totals }
 import ./statement
@@ -29,6 +30,7 @@ data Options {
   through: BillableDate?,  // bill the periods that begin by this date (default: the file's latest)
   from: BillableDate?,     // print a run: just the lines dated from this date to --through
   csv: Bool,               // print the run as CSV, with its totals on standard error
+  tenant: Text?,           // limit the statement or the run to this tenant
 }
   where from is none or through is not none, "--from needs --through",
     from is not none or not csv, "--csv needs --from",
@@ -36,10 +38,10 @@ data Options {
     "--from is later than --through"
 
 Options is cli.Cli {
-  file as "FILE", through as "--through DATE", from as "--from DATE"
+  file as "FILE", through as "--through DATE", from as "--from DATE", tenant as "--tenant NAME"
 }
 
-type Failure = read_failed(Text) | write_failed(Text)
+type Failure = read_failed(Text) | unknown_tenant(Text) | write_failed(Text)
 
 // The whole file is checked before anything is printed, so a mistake never leaves half a statement.
 fn run(options: Options) {
@@ -49,15 +51,27 @@ fn run(options: Options) {
 
   events = rows.read(file)
   latest = events.max_by(row => row.date)?.date else panic("a file with no rows is refused")
-  tenants = ledger.tenants_in(events)
+  everyone = ledger.tenants_in(events)
+  tenants = if options.tenant is some(name) { only_tenant(everyone, name) } else { everyone[..] }
   print(tenants, options.through else latest, options) catch io.Error(e) {
     fail Failure.write_failed("the output is incomplete: {e}")
   }
 }
 
+// Returns a slice of one.
+fn only_tenant(everyone: [Tenant], name: Str) -> [Tenant] {
+  key = names.key(name)
+  at = everyone.find_where(tenant => names.key(tenant.name) == key)
+    else fail Failure.unknown_tenant(name)
+  everyone[at..at + 1]
+}
+
 fn print(tenants: [Tenant], through: BillableDate, options: Options) {
   match options.from {
-    none => io.with_stdout(add => statement.write(tenants, through, add))
+    none => {
+      whom = if options.tenant is none { "all tenants" } else { tenants[0].name[..] }
+      io.with_stdout(add => statement.write(tenants, through, whom, add))
+    }
     some(from) if options.csv => print_csv(tenants, Dates { from, through })
     some(from) => io.with_stdout(add => statement.write_run(tenants, Dates { from, through }, add))
   }
@@ -88,6 +102,7 @@ fn main() -> u8 {
     return match e {
       rows.Mistake(mistake) => report_error(1, "line {mistake.line}: {mistake.message}")
       Failure(:read_failed(message)) => report_error(2, message)
+      Failure(:unknown_tenant(name)) => report_error(2, "the file has no row for tenant \"{name}\"")
       Failure(:write_failed(message)) => report_error(3, message)
     }
   }

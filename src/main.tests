@@ -3,7 +3,7 @@ import tasks
 import server/scenarios { CommandResult, run_command, start_command }
 import ./helpers { header }
 import ./histories { Slip, Steps }
-import ./model { Entry, Year }
+import ./model { Account, Entry, ModelDay, Year }
 
 const example: [u8] = embed "../examples/tenants.csv"
 const example_statement: [u8] = embed "../examples/tenants.txt"
@@ -119,7 +119,12 @@ test "damaged input is billed or refused, and never hangs or panics" (
   _ = tasks.isolated(limits: tasks.Limits { cpu: :total(5s), memory: 1 << 28 }, () => {
     tenants = ledger.tenants_in(rows.read(input)) catch rows.Mistake(_) { return 0 }
     var printed = 0
-    statement.write(tenants, helpers.day("2024-12-31"), piece => printed += piece.size)
+    statement.write(
+      tenants,
+      helpers.day("2024-12-31"),
+      "all tenants",
+      piece => printed += piece.size,
+    )
     printed
   })
 }
@@ -325,11 +330,72 @@ test "a run needs two dates, in order" with scenarios {
   })
 }
 
-test "a mistake after a run's last day is still refused" with scenarios {
+test "--tenant limits a statement, which still goes to the file's latest date" with scenarios {
+  name = each(" ann  LEE", "Ann\u{a0}L\u{200b}ee")
+  body = """
+    Ann Lee, anchor day 31
+    Period                    Item             Unit  From         Days    Rent  Amount
+    2024-01-31 to 2024-02-28  Move-in charge   A1    2024-01-31  29/29  100.00  100.00
+                              Transfer credit  A1    2024-02-10  19/29  100.00  -65.52
+                              Transfer charge  B2    2024-02-10  19/29  150.00   98.28
+                              Period total                                      132.76
+    2024-02-29 to 2024-03-30  Rent charge      B2    2024-02-29  31/31  150.00  150.00
+                              Period total                                      150.00
+    2024-03-31 to 2024-04-29  Rent charge      B2    2024-03-31  30/30  150.00  150.00
+                              Move-out credit  B2    2024-04-12  18/30  150.00  -90.00
+                              Period total                                       60.00
+    Tenant total                                                                342.76
+
+    Total for Ann Lee: 342.76
+    """
+  with_tool(() => {
+    expect run_command("in --tenant '{name}'") == CommandResult {
+      stdout: page("Rent for the billing periods that begin on or before 2024-04-16", body),
+    }
+  })
+}
+
+test "--tenant limits a run and all three of its figures" with scenarios {
+  body = """
+    Billed before 2024-04-02: 110.95
+    Total for this run: 0.00
+    Billed through 2024-04-15: 110.95
+    """
+  with_tool(() => {
+    options = "in --from 2024-04-02 --through 2024-04-15 --tenant 'Bo Diaz'"
+    expected = page("Charges and credits dated 2024-04-02 to 2024-04-15", body)
+    expect run_command(options) == CommandResult { stdout: expected }
+    expect run_command("{options} --csv")
+      == CommandResult { stdout: "{csv_header}\n", stderr: expected }
+  })
+}
+
+test "--tenant needs a row in the file, of any date" with scenarios {
+  options = each(
+    "",
+    "--from 2024-02-01 --through 2024-02-29",
+    "--from 2024-02-01 --through 2024-02-29 --csv",
+  )
+  with_tool(() => {
+    for name in ["Ann Leigh", "Ann", "A1", ""] {
+      expect run_command("in {options} --tenant '{name}'")
+        == refusal(2, "the file has no row for tenant \"{name}\"")
+    }
+
+    expect run_command("in {options} --tenant 'bo diaz'").exit_code == 0
+    expect body_of(run_command("in --through 2024-02-29 --tenant 'bo diaz'"))
+      == ["Bo Diaz, anchor day 1", "Nothing to bill.", "", "Total for Bo Diaz: 0.00"]
+  })
+}
+
+test "a mistake is refused whatever the dates or tenant, and ahead of an unknown tenant"
+    with scenarios {
   with_tool(() => {
     input = "{example.utf8_lossy()}2024-09-01,Bo Diaz,move-out,C3,,,\n"
-    expect run_command("- --from 2024-02-01 --through 2024-02-29", input: input)
-      == refusal(1, "line 7: Bo Diaz isn't in unit C3 on 2024-09-01")
+    for more in ["", "--csv --tenant 'Ann Lee'", "--tenant Nobody"] {
+      expect run_command("- --from 2024-02-01 --through 2024-02-29 {more}", input: input)
+        == refusal(1, "line 7: Bo Diaz isn't in unit C3 on 2024-09-01")
+    }
   })
 }
 
@@ -341,7 +407,25 @@ fn Cut.day_among(self, entries: [Entry]) -> Int {
   entries[Int(@row) % entries.size].day + 30 * @months_later + @nudge
 }
 
-test "a business's run matches the model, as a table and as CSV" (
+fn expect_run_as_model(
+  days: [ModelDay],
+  input: Str,
+  options: Str,
+  accounts: [Account],
+  from: Int,
+  through: Int,
+) {
+  command = "- --from {days[from].text} --through {days[through].text} {options}"
+  expected = model.run_of(days, accounts, from, through)
+  expect body_of(run_command(command, input: input)) == expected
+
+  ran = run_command("{command} --csv", input: input)
+  expect ran.exit_code == 0
+  expect ran.stdout == "{csv_header}\n{model.csv_of(days, accounts, from, through)}"
+  expect ran.stderr.ends_with("\n\n{expected.last_items(3).join("\n")}\n")
+}
+
+test "a run matches the model, as a table and as CSV, for everyone and for each tenant" (
   year: Year,
   steps: Steps,
   one: Cut,
@@ -350,17 +434,12 @@ test "a business's run matches the model, as a table and as CSV" (
   (days, entries) = (model.days_around(year), histories.entries_for(steps))
   if entries.is_empty() { return }
   ends = [one.day_among(entries), other.day_among(entries)].sorted()
-  (from, through) = (ends[0], ends[1])
-  options = "- --from {days[from].text} --through {days[through].text}"
-  accounts = model.accounts_of(days, entries)
+  (input, accounts) = (model.file_of(days, entries), model.accounts_of(days, entries))
   with_tool(() => {
-    input = model.file_of(days, entries)
-    expected = model.run_of(days, accounts, from, through)
-    expect body_of(run_command(options, input: input)) == expected
-
-    ran = run_command("{options} --csv", input: input)
-    expect ran.exit_code == 0
-    expect ran.stdout == "{csv_header}\n{model.csv_of(days, accounts, from, through)}"
-    expect ran.stderr.ends_with("\n\n{expected.last_items(3).join("\n")}\n")
+    expect_run_as_model(days, input, "", accounts, ends[0], ends[1])
+    for account in accounts {
+      option = "--tenant {account.name.upper_ascii()}"
+      expect_run_as_model(days, input, option, [account], ends[0], ends[1])
+    }
   })
 }

@@ -20,8 +20,8 @@ const choices = """
 const headings: List<Text> = ["Period", "Item", "Unit", "From", "Days", "Rent", "Amount"]
 const alignments: List<unicode.Align> = [:left, :left, :left, :left, :right, :right, :right]
 
-// Passes the statement to `add`, a tenant at a time.
-pub fn write<E>(all_tenants: [Tenant], through: BillableDate, add: fn([u8]) fails E) {
+// Passes the statement to `add`, a tenant at a time. Its last line gives the total for `whom`.
+pub fn write<E>(all_tenants: [Tenant], through: BillableDate, whom: Str, add: fn([u8]) fails E) {
   add("Rent for the billing periods that begin on or before {through}\n\n{choices}\n")
 
   var total: i128 = 0
@@ -34,7 +34,7 @@ pub fn write<E>(all_tenants: [Tenant], through: BillableDate, add: fn([u8]) fail
     total += total_of(bills)
   }
 
-  add("\nTotal for all tenants: {money_text(total)}\n")
+  add("\nTotal for {whom}: {money_text(total)}\n")
 }
 
 // Passes the run to `add`, a tenant at a time.
