@@ -443,3 +443,84 @@ test "a run matches the model, as a table and as CSV, for everyone and for each 
     }
   })
 }
+
+type Cuts = List<Cut> where it.size <= 6
+
+// The tenant, item, unit, date, days, rent and amount of each line of a statement or a run.
+fn table_lines(body: [Text]) -> List<Text> {
+  var tenant = "", found = List<Text>()
+  for line in body {
+    if line.cut_text(", anchor day ") is (name, some(_)) { tenant = name }
+    if line.contains(" charge ") or line.contains(" credit ") {
+      found.push("{tenant} {line.words().list().last_items(7).join(" ")}")
+    }
+  }
+
+  found
+}
+
+// The same, for a run's CSV. No name here needs quotes.
+fn csv_lines(csv: Str) -> List<Text> {
+  csv.lines()[1..].map(row => {
+    [date, tenant, unit, item, _, _, days, length, rent, amount] =
+      row.split(',').list() else panic("a row has ten cells")
+    "{tenant} {item} {unit} {date} {days}/{length} {rent} {amount}"
+  })
+}
+
+fn cents_at_end(line: Str) -> Int {
+  line.words().last()?.replace(".", "").to_int() else panic("the line ends with an amount")
+}
+
+test "back-to-back runs have each of the statement's lines once, and their figures join up" (
+  year: Year,
+  steps: Steps,
+  cuts: Cuts,
+) with scenarios {
+  (days, entries) = (model.days_around(year), histories.entries_for(steps))
+  if entries.is_empty() { return }
+  input = model.file_of(days, entries)
+
+  // The last run ends after the last row, so that no line of the statement is dated later.
+  end = days.size - 1
+  last_days = Set.of(cuts.map(cut => cut.day_among(entries)) + [end]).keys().sorted()
+  with_tool(() => {
+    var posted = List<Text>(), billed = 0, from = 0
+    for through in last_days {
+      command = "- --from {days[from].text} --through {days[through].text}"
+      body = body_of(run_command(command, input: input))
+      lines = table_lines(body)
+      expect csv_lines(run_command("{command} --csv", input: input).stdout) == lines
+
+      total = lines.sum(line => cents_at_end(line))
+      expect body.last_items(3).map(line => cents_at_end(line)) == [billed, total, billed + total]
+      posted.extend(lines)
+      billed += total
+      from = through + 1
+    }
+
+    whole = body_of(run_command("- --through {days[end].text}", input: input))
+    expect posted.sorted() == table_lines(whole).sorted()
+    expect billed == cents_at_end(whole[whole.size - 1])
+  })
+}
+
+test "rows dated after a run's last day change nothing that it prints" (
+  year: Year,
+  steps: Steps,
+  length: u8,
+) with scenarios {
+  (days, entries) = (model.days_around(year), histories.entries_for(steps))
+  first_day = entries.map(entry => entry.day).min() else return
+  with_tool(() => {
+    // Each run ends on the eve of a row.
+    for next in Set.of(entries.map(entry => entry.day).filter(day => day > first_day)) {
+      from = max(0, next - 1 - Int(length))
+      command = "- --from {days[from].text} --through {days[next - 1].text}"
+      so_far =
+        run_command(command, input: model.file_of(days, entries.filter(entry => entry.day < next)))
+      expect so_far.exit_code == 0
+      expect run_command(command, input: model.file_of(days, entries)) == so_far
+    }
+  })
+}
