@@ -103,3 +103,22 @@ pub proof fn periods_never_overlap(anchor: Anchor, a: Period, b: Period, date: D
   claim if a.has(date) and b.has(date) { a == b }
   claim a == b or a.next_start <= b.start or b.next_start <= a.start
 }
+
+pub proof fn no_period_is_skipped(anchor: Anchor, first: BillableDate, last: BillableDate) {
+  claim every period: Period {
+    if is_period_of(anchor, period) and first < period.next_start and period.start <= last {
+      periods(anchor, first, last).has(period)
+    }
+  } by {
+    spec day = if first < period.start { period.start } else { first }
+    periods_never_overlap(anchor, period, period_on(anchor, last), last)
+    prove period.has(day)
+    prove day < period_on(anchor, last).next_start
+    prove periods(anchor, first, last).count(each => each.has(day)) == 1
+    prove every each in periods(anchor, first, last) {
+      if each.has(day) { each == period }
+    } by {
+      periods_never_overlap(anchor, period, each, day)
+    }
+  }
+}

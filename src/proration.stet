@@ -6,7 +6,7 @@
 // priced units free: its credit and its charge are the same number, however it was rounded.
 import time { Date }
 import ./calendar { Period }
-import ./stays { Event, Money, Rent, Stay }
+import ./stays { Event, Money, Move, Rent, Stay }
 
 pub type Side = charge | credit
 
@@ -137,4 +137,15 @@ pub proof fn an_equal_transfer_is_free(whole: Stay, before: Stay, after: Stay, p
   require before.arrival == whole.arrival, after.departure == whole.departure
   require before.departure == some(after.arrival)
   claim cost(before, period) + cost(after, period) == cost(whole, period)
+}
+
+// Nothing is billed for a stay before it begins, and its end changes no line of an earlier date.
+pub proof fn a_move_changes_no_earlier_line(open: Stay, departure: Move, period: Period) {
+  require open.departure is none, open.arrival.date <= departure.date
+
+  spec ended = Stay { ..open, departure }
+  claim every line in lines_for(ended, period) { line.first_day >= open.arrival.date }
+  claim every line in lines_for(open, period) { line.first_day >= open.arrival.date }
+  claim lines_for(ended, period).filter(line => line.first_day < departure.date)
+    == lines_for(open, period).filter(line => line.first_day < departure.date)
 }

@@ -143,6 +143,16 @@ pub fn Tenant.bills(self, through: BillableDate) -> List<Bill> {
     every line in bill.lines { @accounts_for(line, bill.period) }
   }
 
+  // A period's bill is the same, whatever `through` is.
+  claim every bill in result { bill.lines == @lines_for(bill.period) }
+  claim every period: Period {
+    if calendar.is_period_of(@anchor, period)
+        and period.start <= through
+        and not @lines_for(period).is_empty() {
+      any bill in result { bill.period == period }
+    }
+  }
+
   // Over all the bills, each day is paid for once for each unit that the tenant had that day. That
   // goes on to the end of the period that `through` is in, and no later day is paid for at all.
   claim every day: Date {
@@ -152,6 +162,7 @@ pub fn Tenant.bills(self, through: BillableDate) -> List<Bill> {
 
   first = @stays.min_by(stay => stay.arrival.date) else return []
   periods = calendar.periods(@anchor, first.arrival.date, through)
+  proof calendar.no_period_is_skipped(@anchor, first.arrival.date, through)
   var bills = List<Bill>()
   for at, period in periods {
     invariant every day: Date {
@@ -161,6 +172,12 @@ pub fn Tenant.bills(self, through: BillableDate) -> List<Bill> {
 
     invariant every bill in bills {
       every ahead in at..periods.size { bill.period.next_start <= periods[ahead].start }
+    }
+
+    invariant every done in periods[..at] {
+      if not @lines_for(done).is_empty() {
+        any bill in bills { bill.period == done }
+      }
     }
 
     lines = @lines_for(period)
@@ -180,4 +197,8 @@ pub fn Bill.total(self) -> i128 {
 }
 
 // In cents.
-pub fn total_of(bills: [Bill]) -> i128 { bills.sum(bill => bill.total()) }
+pub fn total_of(bills: [Bill]) -> i128 {
+  claim result == bills.sum(bill => bill.lines.sum(line => line.amount.units))
+
+  bills.sum(bill => bill.total())
+}
