@@ -112,8 +112,6 @@ pub proof fn no_period_is_skipped(anchor: Anchor, first: BillableDate, last: Bil
   } by {
     spec day = if first < period.start { period.start } else { first }
     periods_never_overlap(anchor, period, period_on(anchor, last), last)
-    prove period.has(day)
-    prove day < period_on(anchor, last).next_start
     prove periods(anchor, first, last).count(each => each.has(day)) == 1
     prove every each in periods(anchor, first, last) {
       if each.has(day) { each == period }
