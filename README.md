@@ -127,6 +127,17 @@ share the unit that it entered. That a whole file with no mistake is accepted is
 - Each stay's cost in a period is less than a cent from its exact share, and is never below zero or
   above the rent. A period's total is the sum of those costs.
 
+**From bills to runs.** Given a tenant's anchor and stays, it's proved for any run's dates that:
+
+- The run has just those lines of their statement that are dated in it, each as often, under the
+  same period and at the same amount. That holds for a statement to its last day or any later one.
+- Their part of the run's total is the sum of those lines. Their parts of "Billed before" and "Billed
+  through" are the sums of the statement's lines before its first day, and up to its last.
+- Their part of "Billed before" is their part of the previous run's "Billed through", if that run
+  ended the day before.
+- No stay has a line before it begins, and ending it changes none of its lines of an earlier date.
+  That later rows change nothing else in a run, such as the order of its lines, is only tested.
+
 **Where the proofs stop.** They begin with rows that have been read, and end with bills that are yet
 to be printed. These are only tested:
 
@@ -138,6 +149,8 @@ to be printed. These are only tested:
 - Which of several mistakes is reported, its wording, the line that it names, and that a mistake
   leaves nothing printed.
 - The default `--through` date, and printing the statement, with its tenant and grand totals.
+- Finding the `--tenant`, which tenants a run shows, adding up their parts of its figures, and
+  printing it as a table or as CSV.
 
 The proofs are about runs that finish, and don't rule out a panic. Lookups and arithmetic that the
 compiler couldn't prove safe are checked at run time.
@@ -147,3 +160,7 @@ with it for every three rows of a business with two tenants, two units and two d
 tables, totals and refusals are compared with it on generated histories of three tenants, with units
 that change hands, rows out of order, and a slip in each row in turn. Names are tried with every
 invisible character and kind of space, and notes with stray quotes in every column.
+
+Runs are compared with the model too, as tables and as CSV, for everyone and for each tenant. Apart
+from the model, generated histories are cut into back-to-back runs whose lines and figures have to
+make up the statement, and are run with and without the rows that come after a run's last day.

@@ -9,6 +9,12 @@ expect_total() {
   [ "$last" = "Total for all tenants: $1" ] || { echo "expected $1, but got: $last"; exit 1; }
 }
 
+# Checks the three figures that a run ends with.
+expect_figures() {
+  figures=$(tail -n 3 "$1" | sed 's/.*: //' | tr '\n' ' ')
+  [ "$figures" = "$2 " ] || { echo "expected $2, but got: $figures"; exit 1; }
+}
+
 # 10,000 tenants on every anchor stay for exactly 60 periods, with an equal transfer each year.
 awk -v header="$header" 'BEGIN {
   print header
@@ -23,7 +29,19 @@ awk -v header="$header" 'BEGIN {
 "$PROGRAM" in > out
 expect_total 59994000.00
 
+# Each calendar year has 12 billing days, and a transfer adds nothing.
+"$PROGRAM" in --from 2021-01-01 --through 2024-12-31 > out
+expect_figures out '11998800.00 47995200.00 59994000.00'
+"$PROGRAM" in --from 2021-01-01 --through 2024-12-31 --csv > out 2> err
+expect_figures err '11998800.00 47995200.00 59994000.00'
+cents=$(awk -F, 'NR > 1 { sub(/\./, "", $10); sum += $10 } END { printf "%.0f", sum }' out)
+[ "$cents" = 4799520000 ] || { echo "the CSV adds up to $cents cents"; exit 1; }
+"$PROGRAM" in --from 2021-01-01 --through 2024-12-31 --tenant 'tenant 9999' > out
+expect_figures out '1199.88 4799.52 5999.40'
+
 # 9,998 years are 119,976 periods.
 printf '%s\n0001-01-31,Ann,move-in,A1,,1.00,\n' "$header" > in
 "$PROGRAM" in --through 9998-12-31 > out
 expect_total 119976.00
+"$PROGRAM" in --from 0001-02-01 --through 9998-12-31 --csv > out 2> err
+expect_figures err '1.00 119975.00 119976.00'
