@@ -41,11 +41,13 @@ None.
 - It's a mistake to fill in a cell that the row's event doesn't use, to put a control character in a
   cell that's read, or to have no rows at all.
 - Only one mistake is reported at a time. The whole file is checked, whatever the dates or tenant.
-- A wrong option is reported ahead of a mistake in the file, and that ahead of an unknown `--tenant`.
+- A wrong option is reported ahead of a mistake in the file, and that ahead of an unknown
+  `--tenant`.
 - A row of several lines is reported by its first, except for text that isn't UTF-8.
 - For a shared unit, the line reported is the day's last that put one of its tenants there.
-- A statement prints a period whole, with any events in it after the `--through` date. A run doesn't,
-  so its "Billed through" can differ from the total of a statement with the same `--through`.
+- A statement prints a period whole, with any events in it after the `--through` date. A run
+  doesn't, so its "Billed through" can differ from the total of a statement with the same
+  `--through`.
 - A run shows a tenant who has a line in it, even one of 0.00, and no other. It names a period on
   the first of its lines that is shown, and has no Period total rows.
 - A `--tenant` is known if they have any row in the file, even one dated after `--through`.

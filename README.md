@@ -49,8 +49,9 @@ Those rows are billed like this. [examples/tenants.txt](examples/tenants.txt) is
 
     tmp/main examples/tenants.csv --from 2024-02-01 --through 2024-02-29
 
-With `--from`, it prints a *run* in place of the statement: just the lines whose From date is between
-the two dates, both included, whenever their period began. Tenants with no such line are left out.
+With `--from`, it prints a *run* in place of the statement: just the lines whose From date is
+between the two dates, both included, whenever their period began. Tenants with no such line are
+left out.
 
     Ann Lee, anchor day 31
     Period                    Item             Unit  From         Days    Rent  Amount
@@ -80,7 +81,8 @@ Names are written unaltered, so a spreadsheet may take one that begins with `=` 
 - Each line is rent × days ÷ the period's length, rounded to the nearest cent, with half a cent
   going away from zero. A stay that is both charged and credited for part of one period is rounded
   twice, so it can differ by a cent from rounding its days once.
-- The move-in day is billable and the move-out day is not. The day of a transfer goes to the new unit.
+- The move-in day is billable and the move-out day is not. The day of a transfer goes to the new
+  unit.
 
 Every statement begins by stating these choices and the input layout.
 
@@ -111,7 +113,8 @@ A row, when its turn comes, is proved to be refused just if it changes an anchor
 its tenant isn't in, or enters one that they are in. At the day's end it's refused just if they
 share the unit that it entered. That a whole file with no mistake is accepted is only tested.
 
-**From stays to bills.** Given a tenant's anchor and stays, it's proved for every date and rent that:
+**From stays to bills.** Given a tenant's anchor and stays, it's proved for every date and rent
+that:
 
 - Each period runs from one month's billing day to the next month's. That day is the anchor, or
   the last day of a month that is too short for it.
@@ -131,8 +134,8 @@ share the unit that it entered. That a whole file with no mistake is accepted is
 
 - The run has just those lines of their statement that are dated in it, each as often, under the
   same period and at the same amount. That holds for a statement to its last day or any later one.
-- Their part of the run's total is the sum of those lines. Their parts of "Billed before" and "Billed
-  through" are the sums of the statement's lines before its first day, and up to its last.
+- Their part of the run's total is the sum of those lines. Their parts of "Billed before" and
+  "Billed through" are the sums of the statement's lines before its first day, and up to its last.
 - Their part of "Billed before" is their part of the previous run's "Billed through", if that run
   ended the day before.
 - No stay has a line before it begins, and ending it changes none of its lines of an earlier date.
