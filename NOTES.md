@@ -2,7 +2,11 @@
 
 ## Open questions about the spec
 
-None.
+- With `--bill-move-out-day`, who pays for a unit that is let again on the day that it's left? The
+  ticket would bill that day to both stays, which rule 7 forbids. For now it goes to whoever has the
+  unit at the day's end, and the one who moved out is credited from that day, as without the option.
+  A rent change, which is a move-out and a move-in, is treated the same way. The stated choice still
+  reads as the ticket gives it. If these leases do charge both, rule 7 needs that exception.
 
 ## Rules that must always hold
 
@@ -10,7 +14,9 @@ None.
    it, and the next month it is my anchor again.
 2. A full period costs me exactly the monthly rent, however many days it has.
 3. I pay once for each day that I have a unit, and for no other day. The day of a transfer is
-   charged to exactly one unit, the new one, and the day that I move out is free.
+   charged to exactly one unit, the new one. The day that I move out is free, unless
+   `--bill-move-out-day` is given. With it, the only extra days that I pay for are days on which I
+   moved out.
 4. Moving between two equally priced units never changes my total, even by a cent.
 5. Part of a period costs my days' share of that period's actual length, to within a cent. It never
    costs more than the monthly rent, and I am never credited more than I was charged.
@@ -53,6 +59,13 @@ None.
 - A `--tenant` is known if they have any row in the file, even one dated after `--through`.
 - With `--csv`, standard error gets the run as it would be printed, less its tenants. Losing that is
   lost output too. The closing figures are printed only once all the rows have been written.
-- A unit that is entered and left on the same day has no lines, and nor has a period with no unit.
-- Leaving a unit on a billing day shows no credit, since that period was never charged for it.
+- A unit that is entered and left on the same day has no lines, unless that day is billed as a
+  move-out day. Nor has a period with no unit.
+- Leaving a unit on a billing day shows no credit, since that period was never charged for it. But
+  if that day is billed as a move-out day, the period is charged, and credited from the next day.
+- A move-out day is billed only if the unit is empty at the end of it. If several stays in the unit
+  ended in a move-out that day, it's billed to the one whose move-out row is last in the file.
+- A move-out of one unit and a move-in to another on the same day aren't a transfer, so
+  `--bill-move-out-day` bills that day for both units.
+- A billed move-out on 9998-12-31 is credited from 9999-01-01, a date that only a statement reaches.
 - Tenants are listed in the order that they first moved in.
