@@ -1,9 +1,9 @@
 // The charges and credits for one billing period.
 //
 // Rent is billed in advance. A stay is charged from its first day in the period to the period's
-// end, and if it ends sooner, it is credited from that day to the period's end. Every amount is
-// therefore the price of "the rest of the period". That is what makes a transfer between equally
-// priced units free: its credit and its charge are the same number, however it was rounded.
+// end, and if it ends sooner, it is credited from its first free day to the period's end. Every
+// amount is therefore the price of "the rest of the period". That is what makes a transfer between
+// equally priced units free: its credit and its charge are the same number, however it was rounded.
 import time { Date }
 import ./calendar { Period }
 import ./stays { Event, Money, Move, Rent, Stay }
@@ -32,7 +32,7 @@ spec fn days_from(period: Period, date: Date) -> Int {
 }
 
 spec fn days_after_leaving(stay: Stay, period: Period) -> Int {
-  if stay.departure is some(left) { days_from(period, left.date) } else { 0 }
+  if stay.first_free_day() is some(free) { days_from(period, free) } else { 0 }
 }
 
 // What the stay costs in the period, in cents, once its credit is taken off its charge.
@@ -56,10 +56,13 @@ pub spec fn Line.adds_up(self, period: Period) -> Bool {
 }
 
 // Whether the line has the stay's unit and rent, and the event and date of its arrival or
-// departure. Plain rent is for a stay that began in an earlier period.
+// departure. A billed move-out is credited from the next day. Plain rent is for a stay that began
+// in an earlier period.
 pub spec fn Line.is_for(self, stay: Stay, period: Period) -> Bool {
   has_its_cause = match @side {
-    :credit => stay.departure is some(left) and @event == left.event and @first_day == left.date
+    :credit => stay.departure is some(left)
+      and @event == left.event
+      and time.days_between(left.date, @first_day) == Int(stay.is_move_out_billed)
     :charge if stay.arrival.date < period.start => @event is none and @first_day == period.start
     :charge => @event == stay.arrival.event and @first_day == stay.arrival.date
   }
@@ -84,22 +87,23 @@ pub fn lines_for(stay: Stay, period: Period) -> List<Line> {
   claim result.sum(line => line.amount.units) == cost(stay, period)
   claim every line in result { line.is_for(stay, period) and line.adds_up(period) }
 
-  // The unit is billed once for each day of the stay, and for no other day.
+  // The unit is billed once for each day that the stay pays for, and for no other day.
   claim every day: Date {
     if period.has(day) {
-      result.sum(line => times_billed(line, day)) == if stay.occupies(day) { 1 } else { 0 }
+      result.sum(line => times_billed(line, day)) == if stay.pays_for(day) { 1 } else { 0 }
     }
   }
 
   arrives_now = stay.arrival.date >= period.start
   first_day = if arrives_now { stay.arrival.date } else { period.start }
-  has_left = stay.departure is some(left) and left.date <= first_day
+  first_free_day = stay.first_free_day()
+  has_left = first_free_day is some(free) and free <= first_day
   if has_left or not period.has(first_day) { return [] }
 
   event = if arrives_now { some(stay.arrival.event) } else { none }
   charge = rest_of_period(period, stay, :charge, event, first_day)
-  if stay.departure is some(left) and period.has(left.date) {
-    [charge, rest_of_period(period, stay, :credit, left.event, left.date)]
+  if first_free_day is some(free) and period.has(free) {
+    [charge, rest_of_period(period, stay, :credit, stay.departure?.event, free)]
   } else {
     [charge]
   }
@@ -116,7 +120,7 @@ pub proof fn a_line_is_right_to_the_nearest_cent(line: Line, period: Period) {
 }
 
 pub proof fn a_full_period_costs_the_rent(stay: Stay, period: Period) {
-  require stay.occupies(period.start), stay.occupies(period.last_day())
+  require stay.pays_for(period.start), stay.pays_for(period.last_day())
   claim cost(stay, period) == stay.rent.units
 }
 
@@ -135,15 +139,22 @@ pub proof fn rounding_is_under_a_cent(stay: Stay, period: Period) {
 pub proof fn an_equal_transfer_is_free(whole: Stay, before: Stay, after: Stay, period: Period) {
   require before.rent == whole.rent, after.rent == whole.rent
   require before.arrival == whole.arrival, after.departure == whole.departure
-  require before.departure == some(after.arrival)
+  require before.departure == some(after.arrival), not before.is_move_out_billed
+  require after.is_move_out_billed == whole.is_move_out_billed
   claim cost(before, period) + cost(after, period) == cost(whole, period)
 }
 
 // Nothing is billed for a stay before it begins, and its end changes no line of an earlier date.
-pub proof fn a_move_changes_no_earlier_line(open: Stay, departure: Move, period: Period) {
+pub proof fn a_move_changes_no_earlier_line(
+  open: Stay,
+  departure: Move,
+  is_move_out_billed: Bool,
+  period: Period,
+) {
   require open.departure is none, open.arrival.date <= departure.date
+  require departure.event == :move_out or not is_move_out_billed
 
-  spec ended = Stay { ..open, departure }
+  spec ended = Stay { ..open, departure, is_move_out_billed }
   claim every line in lines_for(ended, period) { line.first_day >= open.arrival.date }
   claim every line in lines_for(open, period) { line.first_day >= open.arrival.date }
   claim lines_for(ended, period).filter(line => line.first_day < departure.date)

@@ -28,7 +28,8 @@ pub spec fn Tenant.owes(self, period: Period) -> Int {
   @stays.sum(stay => proration.cost(stay, period))
 }
 
-pub spec fn Tenant.units_on(self, day: Date) -> Int { @stays.count(stay => stay.occupies(day)) }
+// How many units the tenant pays for on that day.
+pub spec fn Tenant.units_on(self, day: Date) -> Int { @stays.count(stay => stay.pays_for(day)) }
 
 // Whether the stay at this position is still going on, and had begun by the date.
 pub fn Tenant.can_leave(self, at: Size, date: Date) -> Bool {
@@ -70,7 +71,7 @@ pub fn Tenant.transfer(edit self, at: Size, unit: Str, rent: Rent, date: Billabl
 
   // The day of the transfer goes to the new unit and not to the old one.
   claim @stays[result].unit == unit and @stays[result].rent == rent
-  claim @stays[result].occupies(date) and not @stays[at].occupies(date)
+  claim @stays[result].pays_for(date) and not @stays[at].pays_for(date)
 
   // No day is gained or lost.
   claim every day: Date { @units_on(day) == (old self).units_on(day) }
@@ -98,6 +99,31 @@ pub fn Tenant.move_out(edit self, at: Size, date: BillableDate) {
   }
 
   @stays[at] = Stay { ..@stays[at], departure: Move { event: :move_out, date } }
+}
+
+// Whether the stay at this position ended in a move-out on the date, which hasn't been billed.
+pub fn Tenant.can_bill_move_out(self, at: Size, date: Date) -> Bool {
+  at < @stays.size
+    and not @stays[at].is_move_out_billed
+    and @stays[at].departure is some(left)
+    and left.event == :move_out
+    and left.date == date
+}
+
+pub fn Tenant.bill_move_out(edit self, at: Size, date: Date) {
+  require @can_bill_move_out(at, date)
+
+  // One stay is marked, and nothing else changes.
+  claim @name == old @name and @anchor == old @anchor
+  claim @stays
+    == (old @stays).with_item_at(at, Stay { ..(old @stays)[at], is_move_out_billed: true })
+
+  // The day of the move-out is the only extra day.
+  claim every day: Date {
+    @units_on(day) == (old self).units_on(day) + if day == date { 1 } else { 0 }
+  }
+
+  @stays[at] = Stay { ..@stays[at], is_move_out_billed: true }
 }
 
 // Whether the line is for one of the tenant's stays, and its own figures give its amount.
@@ -153,8 +179,9 @@ pub fn Tenant.bills(self, through: BillableDate) -> List<Bill> {
     }
   }
 
-  // Over all the bills, each day is paid for once for each unit that the tenant had that day. That
-  // goes on to the end of the period that `through` is in, and no later day is paid for at all.
+  // Over all the bills, each day is paid for once for each unit that the tenant had that day, or
+  // whose move-out that day is billed. That goes on to the end of the period that `through` is in,
+  // and no later day is paid for at all.
   claim every day: Date {
     result.sum(bill => bill.times_billed(day))
       == if day < calendar.period_on(@anchor, through).next_start { @units_on(day) } else { 0 }

@@ -53,3 +53,34 @@ test "two units at once share a bill, whose total can't overflow" {
 
   expect totals(ann, "2024-01-01") == ["2024-01-01 18446744073709551614"]
 }
+
+// The lines of a tenant who is anchored on the 31st, and pays for the day that they move out.
+fn with_move_out_billed(moved_in: Str, moved_out: Str) -> List<Text> {
+  var bo = Tenant("Bo", 31)
+  at = bo.move_in("C3", 79.99, day(moved_in))
+  bo.move_out(at, day(moved_out))
+  bo.bill_move_out(at, day(moved_out))
+  bo.bills(day("9998-12-31"))
+    .flat_map(bill => bill.lines.map(line => "{line.first_day} {line.days} {line.amount}"))
+}
+
+test "a billed move-out is credited from the next day" {
+  expect with_move_out_billed("2027-01-31", "2027-02-26")
+    == ["2027-01-31 28 79.99", "2027-02-27 1 -2.86"]
+}
+
+test "a billed move-out on a period's last day has no credit, and no next period" {
+  expect with_move_out_billed("2027-01-31", "2027-02-27") == ["2027-01-31 28 79.99"]
+}
+
+test "a billed move-out on a billing day is charged the rent, and credited from the next day" {
+  expect with_move_out_billed("2027-01-31", "2027-02-28")
+    == ["2027-01-31 28 79.99", "2027-02-28 31 79.99", "2027-03-01 30 -77.41"]
+}
+
+test "a billed move-out on the day of the move-in costs one day, even the calendar's last" {
+  expect with_move_out_billed("2027-02-10", "2027-02-10")
+    == ["2027-02-10 18 51.42", "2027-02-11 17 -48.57"]
+  expect with_move_out_billed("9998-12-31", "9998-12-31")
+    == ["9998-12-31 31 79.99", "9999-01-01 30 -77.41"]
+}
