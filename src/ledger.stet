@@ -5,7 +5,7 @@ import time { Date }
 import ./calendar { Anchor }
 import ./names
 import ./rows { Mistake, Row }
-import ./stays { Move, Rent, Stay }
+import ./stays { Move, MoveOutDay, Rent, Stay }
 import ./tenants { Tenant }
 
 // Names are compared by this key, so "ann lee" and "Ann Lee" are one tenant.
@@ -17,11 +17,16 @@ type Ledger {
   tenants: Map<NameKey, Tenant> = Map(),
   // For each unit, who is in it, and the position of that stay among theirs.
   occupants: Map<NameKey, Map<NameKey, Size>> = Map(),
+  // For each unit that has been moved out of today, the last stay to end that way.
+  last_out: Map<NameKey, Leaver> = Map(),
 }
+
+// A tenant, and the position of a stay among theirs.
+data Leaver { who: NameKey, at: Size }
 
 // Returns the tenants in the order that they first moved in. Rows of the same date are played in
 // the order of the file.
-pub fn tenants_in(take all_rows: List<Row>) -> List<Tenant> {
+pub fn tenants_in(take all_rows: List<Row>, move_out_day: MoveOutDay) -> List<Tenant> {
   // Everyone who has a row is listed, once.
   claim if succeeds {
     every row in old all_rows {
@@ -87,6 +92,8 @@ pub fn tenants_in(take all_rows: List<Row>) -> List<Tenant> {
     }
 
     ledger.play_day(same_day, proof_only(joined(days[..at])))
+    if move_out_day is :billable { ledger.bill_move_outs(same_day[0].date) }
+    ledger.last_out.clear()
   }
 
   proof order_does_not_matter(ledger, all_rows, old all_rows)
@@ -126,6 +133,18 @@ fn Ledger.play_day(edit self, same_day: [Row], earlier: ProofOnly<[Row]>) {
   }
 
   proof checking_arrivals_is_enough(old self, self, same_day, today)
+}
+
+// Bills the day to the last tenant out of each unit that has been left empty. If a unit has someone
+// in it at the day's end, they pay for that day, and billing a move-out would charge for it twice.
+fn Ledger.bill_move_outs(edit self, today: Date) {
+  for unit, leaver in @last_out {
+    occupants = @occupants.get(unit) else panic("the unit has been moved out of")
+    if occupants.is_empty() {
+      edit tenant = @tenants.get(leaver.who) else panic("anyone who was in a unit has moved in")
+      tenant.bill_move_out(leaver.at, today)
+    }
+  }
 }
 
 fn Ledger.play(edit self, row: Row) {
@@ -190,6 +209,7 @@ fn Ledger.move_out(edit self, row: Row) {
   spec before = @tenant_of(row)
   @tenant_of(row).move_out(at, row.date)
   proof counts_after_move(before, @tenant_of(row), at, row)
+  @last_out[key_of(row.unit)] = Leaver { who: key_of(row.tenant), at }
   prove @counts_days_of(old self, row)  // Taking these apart keeps the search short.
   prove @records(old self, row)         // Likewise.
 }

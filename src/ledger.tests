@@ -3,8 +3,8 @@ import ./helpers { header }
 import ./model { Account, Entry, Holding, ModelDay }
 
 // Describes the tenants and their stays, or else the mistake.
-fn played(lines: [Str]) -> Text {
-  found = tenants_in(rows.read(header + lines.join("\n"))) catch e {
+fn played(lines: [Str], move_out_day: MoveOutDay = :free) -> Text {
+  found = tenants_in(rows.read(header + lines.join("\n")), move_out_day) catch e {
     return "{e.line}: {e.message}"
   }
 
@@ -12,6 +12,7 @@ fn played(lines: [Str]) -> Text {
     .map(tenant => {
       spans = tenant.stays.map(stay => {
         "{stay.unit} {stay.arrival.date}..{stay.departure.map(left => "{left.date}") else ""}"
+          + if stay.is_move_out_billed { " billed" } else { "" }
       })
 
       "{tenant.name} ({tenant.anchor}) {spans.join(", ")}"
@@ -176,12 +177,53 @@ test "two tenants can swap units" {
       + "Bo (1) B2 2024-02-01..2024-02-10, A1 2024-02-10.."
 }
 
+test "a move-out day is billed if the lease says so, and a transfer's day never is" {
+  expect played(
+    [ann_moves_in, "2024-02-10,Ann,transfer,A1,B2,90,", "2024-02-10,Ann,move-out,b2,,,"],
+    :billable,
+  ) == "Ann (31) A1 2024-01-31..2024-02-10, B2 2024-02-10..2024-02-10 billed"
+}
+
+const ann_leaves = "2024-02-10,Ann,move-out,A1,,,"
+const bo_enters = "2024-02-10,Bo,move-in,a1,,100,"
+const bo_leaves = "2024-02-10,Bo,move-out,a1,,,"
+
+test "a move-out day isn't billed if the unit has someone in it at the day's end" {
+  for lines in [
+    [ann_moves_in, ann_leaves, bo_enters],
+    [ann_moves_in, bo_enters, ann_leaves],
+    [ann_moves_in, bo_enters, bo_leaves],
+    [ann_moves_in, ann_leaves, "2024-02-10,Ann,move-in,A1,,120,"],
+  ] {
+    expect played(lines, :billable) == played(lines, :free)
+  }
+}
+
+test "a move-out day is billed if the unit is let the next day, or only passed through" {
+  expect played([ann_moves_in, ann_leaves, "2024-02-11,Bo,move-in,A1,,100,"], :billable)
+    == "Ann (31) A1 2024-01-31..2024-02-10 billed; Bo (11) A1 2024-02-11.."
+  expect played(
+    [ann_moves_in, ann_leaves, bo_enters, "2024-02-10,Bo,transfer,a1,B2,90,"],
+    :billable,
+  )
+    == "Ann (31) A1 2024-01-31..2024-02-10 billed; "
+      + "Bo (10) a1 2024-02-10..2024-02-10, B2 2024-02-10.."
+}
+
+test "of two move-outs from a unit on one day, only the last is billed" {
+  expect played([ann_moves_in, ann_leaves, bo_enters, bo_leaves], :billable)
+    == "Ann (31) A1 2024-01-31..2024-02-10; Bo (10) a1 2024-02-10..2024-02-10 billed"
+  expect played([ann_moves_in, bo_enters, bo_leaves, ann_leaves], :billable)
+    == "Ann (31) A1 2024-01-31..2024-02-10 billed; Bo (10) a1 2024-02-10..2024-02-10"
+}
+
 fn as_account(tenant: Tenant, days: [ModelDay]) -> Account {
   holdings = tenant.stays.map(stay => {
     (came, came_by) = (position_of(stay.arrival, days), stay.arrival.event.title)
     holding = Holding { unit: stay.unit, cents: stay.rent.units, came, came_by }
     left = stay.departure else return holding
-    Holding { ..holding, went: position_of(left, days), went_by: left.event.title }
+    went = position_of(left, days) + Int(stay.is_move_out_billed)
+    Holding { ..holding, went, went_by: left.event.title }
   })
 
   Account { name: tenant.name, anchor: tenant.anchor, holdings }
@@ -215,15 +257,16 @@ fn possible_entries() -> List<Entry> {
   entries
 }
 
-fn expect_as_model(days: [ModelDay], entries: [Entry]) {
+fn expect_as_model(days: [ModelDay], entries: [Entry], move_out_day: MoveOutDay) {
   file = model.file_of(days, entries)
-  expected = model.accounts_of(days, entries) catch refusal {
+  expected = model.accounts_of(days, entries, move_out_day is :billable) catch refusal {
     // With two tenants there is one message. The file is compared so that a failure shows it.
-    expect (file, played(file.lines()[1..])) == (file, "{refusal.line}: {refusal.messages[0]}")
+    expect (file, played(file.lines()[1..], move_out_day))
+      == (file, "{refusal.line}: {refusal.messages[0]}")
     return
   }
 
-  found = tenants_in(rows.read(file)).map(tenant => as_account(tenant, days))
+  found = tenants_in(rows.read(file), move_out_day).map(tenant => as_account(tenant, days))
   expect (file, found) == (file, expected)
 }
 
@@ -233,10 +276,13 @@ test "any three rows are played or refused as the model has it" {
   ann = Entry { day: 0, tenant: "Ann", kind: :move_in, unit: "a", cents: 100 }
   bo = Entry { day: 0, tenant: "Bo", kind: :move_in, unit: "b", cents: 200, anchor: 5 }
   earlier = copy [ann, bo][..each(0..3)]
+  move_out_day = each(MoveOutDay.all)
   entries = possible_entries()
   for first in entries {
     for second in entries {
-      for third in entries { expect_as_model(days, earlier + [first, second, third]) }
+      for third in entries {
+        expect_as_model(days, earlier + [first, second, third], move_out_day)
+      }
     }
   }
 }

@@ -51,7 +51,7 @@ fn run(options: Options) {
 
   events = rows.read(file)
   latest = events.max_by(row => row.date)?.date else panic("a file with no rows is refused")
-  everyone = ledger.tenants_in(events)
+  everyone = ledger.tenants_in(events, :free)
   tenants = if options.tenant is some(name) { only_tenant(everyone, name) } else { everyone[..] }
   print(tenants, options.through else latest, options) catch io.Error(e) {
     fail Failure.write_failed("the output is incomplete: {e}")

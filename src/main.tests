@@ -117,7 +117,7 @@ test "damaged input is billed or refused, and never hangs or panics" (
   index = Int(position) % input.size
   if new_byte is some(byte) { input[index] = byte } else { input.truncate(index) }
   _ = tasks.isolated(limits: tasks.Limits { cpu: :total(5s), memory: 1 << 28 }, () => {
-    tenants = ledger.tenants_in(rows.read(input)) catch rows.Mistake(_) { return 0 }
+    tenants = ledger.tenants_in(rows.read(input), :free) catch rows.Mistake(_) { return 0 }
     var printed = 0
     statement.write(
       tenants,
@@ -139,7 +139,7 @@ fn expect_as_model(year: Year, entries: [Entry], through: Int?) {
     return
   }
 
-  accounts = model.accounts_of(days, entries) catch e {
+  accounts = model.accounts_of(days, entries, false) catch e {
     expect e.messages.map(message => refusal(1, "line {e.line}: {message}")).has(ran)
     return
   }
@@ -164,7 +164,7 @@ type Through = Int where 50 <= it <= 780
 test "a business's whole statement matches the model" (year: Year, steps: Steps, through: Through)
     with scenarios {
   entries = histories.entries_for(steps)
-  expect model.accounts_of(model.days_around(year), entries) succeeds
+  expect model.accounts_of(model.days_around(year), entries, false) succeeds
   with_tool(() => {
     expect_as_model(year, entries, none)
     expect_as_model(year, entries, through)
@@ -434,7 +434,7 @@ test "a run matches the model, as a table and as CSV, for everyone and for each 
   (days, entries) = (model.days_around(year), histories.entries_for(steps))
   if entries.is_empty() { return }
   ends = [one.day_among(entries), other.day_among(entries)].sorted()
-  (input, accounts) = (model.file_of(days, entries), model.accounts_of(days, entries))
+  (input, accounts) = (model.file_of(days, entries), model.accounts_of(days, entries, false))
   with_tool(() => {
     expect_run_as_model(days, input, "", accounts, ends[0], ends[1])
     for account in accounts {

@@ -22,7 +22,7 @@ pub fn days_around(middle: Int) -> List<ModelDay> {
   days
 }
 
-// `came` and `went` are positions among the days.
+// `came` and `went` are positions among the days. `went` is the first that isn't paid for.
 pub data Holding {
   unit: Text,
   cents: Int,
@@ -135,7 +135,7 @@ fn Account.holding_of(self, unit: Str) -> Int? {
 }
 
 // Returns the accounts in the order that they were opened, or fails with the first Refusal.
-pub fn accounts_of(days: [ModelDay], entries: [Entry]) -> List<Account> {
+pub fn accounts_of(days: [ModelDay], entries: [Entry], bills_move_outs: Bool) -> List<Account> {
   for at, entry in entries {
     if entry.kind != :move_in and entry.anchor is not none {
       event = entry.kind.name.replace("_", "-")
@@ -162,9 +162,29 @@ pub fn accounts_of(days: [ModelDay], entries: [Entry]) -> List<Account> {
         fail Refusal { line: at + 2, messages }
       }
     }
+
+    if bills_move_outs { add_move_out_day(edit accounts, entries, today) }
   }
 
   accounts
+}
+
+// Going up the file, each of the day's move-outs pays for it, unless someone already does.
+fn add_move_out_day(edit accounts: List<Account>, entries: [Entry], today: Int) {
+  for entry in reverse entries {
+    if entry.day != today or entry.kind != :move_out { continue }
+    is_paid_for = accounts.any(account => {
+      account.holdings.any(each => is_same(each.unit, entry.unit) and each.went > today)
+    })
+
+    if is_paid_for { continue }
+    edit account =
+      accounts.first_where(each => is_same(each.name, entry.tenant)) else panic("it was posted")
+    edit holding = account.holdings.last_where(
+      each => is_same(each.unit, entry.unit) and each.went_by == "Move-out"
+    ) else panic("it was posted")
+    holding.went = today + 1
+  }
 }
 
 // Returns what is wrong with the entry, if anything.

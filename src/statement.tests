@@ -7,7 +7,7 @@ import ./rows
 fn printed_table(file: Str, through: Str) -> List<Text> {
   var output = List<u8>()
   write(
-    ledger.tenants_in(rows.read(file)),
+    ledger.tenants_in(rows.read(file), :free),
     day(through),
     "all tenants",
     piece => output.extend(piece),

@@ -11,6 +11,9 @@ pub table Event | title: Str {
   move_out      | "Move-out"
 }
 
+// What a site's lease says about the day that a tenant moves out.
+pub type MoveOutDay = free | billable
+
 // What began or ended a stay, and when.
 pub data Move { event: Event, date: BillableDate }
 
