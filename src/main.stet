@@ -1,5 +1,5 @@
-// prorate FILE [--through DATE] [--tenant NAME]
-// prorate FILE --from DATE --through DATE [--csv] [--tenant NAME]
+// prorate FILE [--through DATE] [--tenant NAME] [--bill-move-out-day]
+// prorate FILE --from DATE --through DATE [--csv] [--tenant NAME] [--bill-move-out-day]
 //
 // rows.stet reads the file, ledger.stet turns its rows into tenants, and statement.stet prints
 // their bills, or the part of them that runs.stet picks. The rules about money are in
@@ -13,6 +13,7 @@ import ./names
 import ./rows
 import ./runs { Dates, Totals }
 import ./statement
+import ./stays { MoveOutDay }
 import ./tenants { Tenant }
 
 // Prints each billing period's rent charges and credits, prorated to the cent.
@@ -27,10 +28,11 @@ import ./tenants { Tenant }
 // A blank anchor is the day of the tenant's first move-in.
 data Options {
   file: cli.FileOrDash,
-  through: BillableDate?,  // bill the periods that begin by this date (default: the file's latest)
-  from: BillableDate?,     // print a run: just the lines dated from this date to --through
-  csv: Bool,               // print the run as CSV, with its totals on standard error
-  tenant: Text?,           // limit the statement or the run to this tenant
+  through: BillableDate?,   // bill the periods that begin by this date (default: the file's latest)
+  from: BillableDate?,      // print a run: just the lines dated from this date to --through
+  csv: Bool,                // print the run as CSV, with its totals on standard error
+  tenant: Text?,            // limit the statement or the run to this tenant
+  bill_move_out_day: Bool,  // bill the move-out day, unless the unit is let again that day
 }
   where from is none or through is not none, "--from needs --through",
     from is not none or not csv, "--csv needs --from",
@@ -39,6 +41,10 @@ data Options {
 
 Options is cli.Cli {
   file as "FILE", through as "--through DATE", from as "--from DATE", tenant as "--tenant NAME"
+}
+
+fn Options.move_out_day(self) -> MoveOutDay {
+  if @bill_move_out_day { :billable } else { :free }
 }
 
 type Failure = read_failed(Text) | unknown_tenant(Text) | write_failed(Text)
@@ -51,7 +57,7 @@ fn run(options: Options) {
 
   events = rows.read(file)
   latest = events.max_by(row => row.date)?.date else panic("a file with no rows is refused")
-  everyone = ledger.tenants_in(events, :free)
+  everyone = ledger.tenants_in(events, options.move_out_day())
   tenants = if options.tenant is some(name) { only_tenant(everyone, name) } else { everyone[..] }
   print(tenants, options.through else latest, options) catch io.Error(e) {
     fail Failure.write_failed("the output is incomplete: {e}")
@@ -67,19 +73,22 @@ fn only_tenant(everyone: [Tenant], name: Str) -> [Tenant] {
 }
 
 fn print(tenants: [Tenant], through: BillableDate, options: Options) {
+  move_out_day = options.move_out_day()
   match options.from {
     none => {
       whom = if options.tenant is none { "all tenants" } else { tenants[0].name[..] }
-      io.with_stdout(add => statement.write(tenants, through, whom, add))
+      io.with_stdout(add => statement.write(tenants, through, whom, move_out_day, add))
     }
-    some(from) if options.csv => print_csv(tenants, Dates { from, through })
-    some(from) => io.with_stdout(add => statement.write_run(tenants, Dates { from, through }, add))
+    some(from) if options.csv => print_csv(tenants, Dates { from, through }, move_out_day)
+    some(from) => io.with_stdout(
+      add => statement.write_run(tenants, Dates { from, through }, move_out_day, add)
+    )
   }
 }
 
 // Standard output gets only the rows. The closing figures wait until all of those are written.
-fn print_csv(tenants: [Tenant], dates: Dates) {
-  write_stderr(statement.run_opening(dates))
+fn print_csv(tenants: [Tenant], dates: Dates, move_out_day: MoveOutDay) {
+  write_stderr(statement.run_opening(dates, move_out_day))
   var totals = Totals {}
   io.with_stdout(add => totals = statement.write_csv(tenants, dates, add))
   write_stderr(statement.run_closing(dates, totals))

@@ -123,6 +123,7 @@ test "damaged input is billed or refused, and never hangs or panics" (
       tenants,
       helpers.day("2024-12-31"),
       "all tenants",
+      :free,
       piece => printed += piece.size,
     )
     printed
@@ -522,5 +523,233 @@ test "rows dated after a run's last day change nothing that it prints" (
       expect so_far.exit_code == 0
       expect run_command(command, input: model.file_of(days, entries)) == so_far
     }
+  })
+}
+
+// What is printed under this first line with --bill-move-out-day.
+fn billable_page(first_line: Str, body: Str) -> Text {
+  page(first_line, body).replace(
+    "Move-outs: The move-out day is not billable. The move-in day is.",
+    "Move-outs: The move-out day is billable. So is the move-in day.",
+  )
+}
+
+test "--bill-move-out-day credits a move-out from the next day, but not a transfer" with scenarios {
+  input = header + """
+    2024-01-31,Ann Lee,move-in,A1,,100.00,
+    2024-02-10,Ann Lee,transfer,A1,B2,150.00,
+    2024-04-12,Ann Lee,move-out,B2,,,
+    """
+  body = """
+    Ann Lee, anchor day 31
+    Period                    Item             Unit  From         Days    Rent  Amount
+    2024-01-31 to 2024-02-28  Move-in charge   A1    2024-01-31  29/29  100.00  100.00
+                              Transfer credit  A1    2024-02-10  19/29  100.00  -65.52
+                              Transfer charge  B2    2024-02-10  19/29  150.00   98.28
+                              Period total                                      132.76
+    2024-02-29 to 2024-03-30  Rent charge      B2    2024-02-29  31/31  150.00  150.00
+                              Period total                                      150.00
+    2024-03-31 to 2024-04-29  Rent charge      B2    2024-03-31  30/30  150.00  150.00
+                              Move-out credit  B2    2024-04-13  17/30  150.00  -85.00
+                              Period total                                       65.00
+    Tenant total                                                                347.76
+
+    Total for all tenants: 347.76
+    """
+  with_tool(() => {
+    expect run_command("- --bill-move-out-day", input: input) == CommandResult {
+      stdout: billable_page(
+        "Rent for the billing periods that begin on or before 2024-04-12",
+        body,
+      ),
+    }
+  })
+}
+
+test "--bill-move-out-day gives no credit on a period's last day" with scenarios {
+  input = header + """
+    2027-01-31,Bo Diaz,move-in,C3,,79.99,
+    2027-02-27,Bo Diaz,move-out,C3,,,
+    """
+  body = """
+    Bo Diaz, anchor day 31
+    Period                    Item            Unit  From         Days   Rent  Amount
+    2027-01-31 to 2027-02-27  Move-in charge  C3    2027-01-31  28/28  79.99   79.99
+                              Period total                                     79.99
+    Tenant total                                                               79.99
+
+    Total for all tenants: 79.99
+    """
+  with_tool(() => {
+    expect run_command("- --bill-move-out-day --through 2027-03-31", input: input)
+      == CommandResult {
+        stdout: billable_page(
+          "Rent for the billing periods that begin on or before 2027-03-31",
+          body,
+        ),
+      }
+  })
+}
+
+test "--bill-move-out-day charges the rent for a move-out on a billing day" with scenarios {
+  input = header + """
+    2027-01-31,Bo Diaz,move-in,C3,,79.99,
+    2027-02-28,Bo Diaz,move-out,C3,,,
+    """
+  body = """
+    Bo Diaz, anchor day 31
+    Period                    Item             Unit  From         Days   Rent  Amount
+    2027-01-31 to 2027-02-27  Move-in charge   C3    2027-01-31  28/28  79.99   79.99
+                              Period total                                      79.99
+    2027-02-28 to 2027-03-30  Rent charge      C3    2027-02-28  31/31  79.99   79.99
+                              Move-out credit  C3    2027-03-01  30/31  79.99  -77.41
+                              Period total                                       2.58
+    Tenant total                                                                82.57
+
+    Total for all tenants: 82.57
+    """
+  with_tool(() => {
+    expect run_command("- --bill-move-out-day", input: input) == CommandResult {
+      stdout: billable_page(
+        "Rent for the billing periods that begin on or before 2027-02-28",
+        body,
+      ),
+    }
+  })
+}
+
+test "without the option, a move-out on a billing day is charged nothing" with scenarios {
+  input = header + """
+    2027-01-31,Bo Diaz,move-in,C3,,79.99,
+    2027-02-28,Bo Diaz,move-out,C3,,,
+    """
+  body = """
+    Bo Diaz, anchor day 31
+    Period                    Item            Unit  From         Days   Rent  Amount
+    2027-01-31 to 2027-02-27  Move-in charge  C3    2027-01-31  28/28  79.99   79.99
+                              Period total                                     79.99
+    Tenant total                                                               79.99
+
+    Total for all tenants: 79.99
+    """
+  with_tool(() => {
+    expect run_command("-", input: input) == CommandResult {
+      stdout: page("Rent for the billing periods that begin on or before 2027-02-28", body),
+    }
+  })
+}
+
+test "--bill-move-out-day charges one day for moving in and out on it" with scenarios {
+  input = header + """
+    2027-04-10,Cy Park,move-in,D4,,90.00,1
+    2027-04-10,Cy Park,move-out,D4,,,
+    """
+  body = """
+    Cy Park, anchor day 1
+    Period                    Item             Unit  From         Days   Rent  Amount
+    2027-04-01 to 2027-04-30  Move-in charge   D4    2027-04-10  21/30  90.00   63.00
+                              Move-out credit  D4    2027-04-11  20/30  90.00  -60.00
+                              Period total                                       3.00
+    Tenant total                                                                 3.00
+
+    Total for all tenants: 3.00
+    """
+  with_tool(() => {
+    expect run_command("- --bill-move-out-day", input: input) == CommandResult {
+      stdout: billable_page(
+        "Rent for the billing periods that begin on or before 2027-04-10",
+        body,
+      ),
+    }
+  })
+}
+
+const two_move_outs = header + """
+  2024-01-31,Ann Lee,move-in,A1,,100.00,
+  2024-02-10,Ann Lee,transfer,A1,B2,150.00,
+  2024-04-12,Ann Lee,move-out,B2,,,
+  2024-03-20,Bo Diaz,move-in,C3,,79.99,1
+  2024-04-30,Bo Diaz,move-out,C3,,,
+  """
+
+test "a run that ends on a billed move-out day doesn't have its credit" with scenarios {
+  body = """
+    Bo Diaz, anchor day 1
+    Period                    Item         Unit  From         Days   Rent  Amount
+    2024-04-01 to 2024-04-30  Rent charge  C3    2024-04-01  30/30  79.99   79.99
+    Tenant total                                                            79.99
+
+    Billed before 2024-04-01: 463.72
+    Total for this run: 79.99
+    Billed through 2024-04-12: 543.71
+    """
+  with_tool(() => {
+    expect run_command(
+      "- --bill-move-out-day --from 2024-04-01 --through 2024-04-12",
+      input: two_move_outs,
+    )
+      == CommandResult {
+        stdout: billable_page("Charges and credits dated 2024-04-01 to 2024-04-12", body),
+      }
+  })
+}
+
+test "the next run has that credit, and --csv states the choice" with scenarios {
+  csv_row = "2024-04-13,Ann Lee,B2,Move-out credit,2024-03-31,2024-04-29,17,30,150.00,-85.00"
+  closing = """
+    Billed before 2024-04-13: 543.71
+    Total for this run: -85.00
+    Billed through 2024-05-31: 458.71
+    """
+  with_tool(() => {
+    options = "--bill-move-out-day --from 2024-04-13 --through 2024-05-31 --csv"
+    expect run_command("- {options}", input: two_move_outs) == CommandResult {
+      stdout: "{csv_header}\n{csv_row}\n",
+      stderr: billable_page("Charges and credits dated 2024-04-13 to 2024-05-31", closing),
+    }
+  })
+}
+
+test "--bill-move-out-day works with --tenant" with scenarios {
+  body = """
+    Bo Diaz, anchor day 1
+    Period                    Item         Unit  From         Days   Rent  Amount
+    2024-04-01 to 2024-04-30  Rent charge  C3    2024-04-01  30/30  79.99   79.99
+    Tenant total                                                            79.99
+
+    Billed before 2024-04-01: 30.96
+    Total for this run: 79.99
+    Billed through 2024-05-31: 110.95
+    """
+  with_tool(() => {
+    expect run_command(
+      "- --tenant 'bo diaz' --bill-move-out-day --from 2024-04-01 --through 2024-05-31",
+      input: two_move_outs,
+    )
+      == CommandResult {
+        stdout: billable_page("Charges and credits dated 2024-04-01 to 2024-05-31", body),
+      }
+  })
+}
+
+test "a unit that's let again on its move-out day is billed once, even under --tenant"
+    with scenarios {
+  newcomer = each("Bo", "Ann")
+  options = each("", "--tenant Ann")
+  input = header + """
+    2024-04-01,Ann,move-in,A1,,90.00,
+    2024-04-10,Ann,move-out,A1,,,
+    2024-04-10,{newcomer},move-in,A1,,120.00,
+    """
+  with_tool(() => {
+    body = body_of(run_command("- {options} --bill-move-out-day", input: input))
+    expect body.has("Move-out credit A1 2024-04-10 21/30 90.00 -63.00")
+    expect body == body_of(run_command("- {options}", input: input))
+  })
+}
+
+test "the help gives --bill-move-out-day" with scenarios {
+  with_tool(() => {
+    expect run_command("--help").stdout.contains("\n  --bill-move-out-day ")
   })
 }

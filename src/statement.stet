@@ -3,10 +3,11 @@ import unicode
 import ./calendar { BillableDate, Period }
 import ./proration { Line }
 import ./runs { Dates, Totals }
+import ./stays { MoveOutDay }
 import ./tenants { Bill, Tenant, total_of }
 
 // The spec leaves these choices to the builder, and has every statement say what they are.
-const choices = """
+const fixed_choices = """
   Input:     CSV with the columns date, tenant, event, unit, to_unit, rent and anchor. Each row is a
              move-in, a transfer or a move-out. A blank anchor is the day of the first move-in.
   Periods:   A period runs from the anchor day to the day before the next one. In a month that is
@@ -14,15 +15,29 @@ const choices = """
   Rounding:  Each line is the monthly rent x the days to the period's end / the days in the period,
              rounded to the nearest cent. Half a cent rounds away from zero.
   Transfers: The day of a transfer is charged to the new unit only.
-  Move-outs: The move-out day is not billable. The move-in day is.
   """
+
+fn choices(move_out_day: MoveOutDay) -> Text {
+  move_outs = match move_out_day {
+    :free => "The move-out day is not billable. The move-in day is."
+    :billable => "The move-out day is billable. So is the move-in day."
+  }
+
+  "{fixed_choices}\nMove-outs: {move_outs}"
+}
 
 const headings: List<Text> = ["Period", "Item", "Unit", "From", "Days", "Rent", "Amount"]
 const alignments: List<unicode.Align> = [:left, :left, :left, :left, :right, :right, :right]
 
 // Passes the statement to `add`, a tenant at a time. Its last line gives the total for `whom`.
-pub fn write<E>(all_tenants: [Tenant], through: BillableDate, whom: Str, add: fn([u8]) fails E) {
-  add("Rent for the billing periods that begin on or before {through}\n\n{choices}\n")
+pub fn write<E>(
+  all_tenants: [Tenant],
+  through: BillableDate,
+  whom: Str,
+  move_out_day: MoveOutDay,
+  add: fn([u8]) fails E,
+) {
+  add("Rent for the billing periods that begin on or before {through}\n\n{choices(move_out_day)}\n")
 
   var total: i128 = 0
   for tenant in all_tenants {
@@ -38,8 +53,13 @@ pub fn write<E>(all_tenants: [Tenant], through: BillableDate, whom: Str, add: fn
 }
 
 // Passes the run to `add`, a tenant at a time.
-pub fn write_run<E>(all_tenants: [Tenant], dates: Dates, add: fn([u8]) fails E) {
-  add(run_opening(dates))
+pub fn write_run<E>(
+  all_tenants: [Tenant],
+  dates: Dates,
+  move_out_day: MoveOutDay,
+  add: fn([u8]) fails E,
+) {
+  add(run_opening(dates, move_out_day))
   totals = runs.for_each_tenant(all_tenants, dates, (tenant, bills) => {
     add(heading_of(tenant))
     add(table_of(bills, has_period_totals: false))
@@ -69,8 +89,8 @@ fn csv_cell(name: Str) -> Text {
   if name.has(',') or name.has('"') { "\"{name.replace(`"`, `""`)}\"" } else { name }
 }
 
-pub fn run_opening(dates: Dates) -> Text {
-  "Charges and credits dated {dates.from} to {dates.through}\n\n{choices}\n"
+pub fn run_opening(dates: Dates, move_out_day: MoveOutDay) -> Text {
+  "Charges and credits dated {dates.from} to {dates.through}\n\n{choices(move_out_day)}\n"
 }
 
 pub fn run_closing(dates: Dates, totals: Totals) -> Text {

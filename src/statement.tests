@@ -10,6 +10,7 @@ fn printed_table(file: Str, through: Str) -> List<Text> {
     ledger.tenants_in(rows.read(file), :free),
     day(through),
     "all tenants",
+    :free,
     piece => output.extend(piece),
   )
   lines = output.utf8_lossy().lines().map(line => line.words().list().join(" "))
