@@ -130,17 +130,22 @@ test "damaged input is billed or refused, and never hangs or panics" (
   })
 }
 
+// The start of a command that reads standard input.
+fn command_for(move_out_day: MoveOutDay) -> Str {
+  if move_out_day is :billable { "- --bill-move-out-day" } else { "-" }
+}
+
 // `through` is a position among the model's days.
-fn expect_as_model(year: Year, entries: [Entry], through: Int?) {
+fn expect_as_model(year: Year, entries: [Entry], through: Int?, move_out_day: MoveOutDay) {
   days = model.days_around(year)
   option = through.map(at => " --through {days[at].text}") else ""
-  ran = run_command("-{option}", input: model.file_of(days, entries))
+  ran = run_command("{command_for(move_out_day)}{option}", input: model.file_of(days, entries))
   latest = entries.map(entry => entry.day).max() else {
     expect ran == refusal(1, "line 1: there are no rows below the header")
     return
   }
 
-  accounts = model.accounts_of(days, entries, false) catch e {
+  accounts = model.accounts_of(days, entries, move_out_day is :billable) catch e {
     expect e.messages.map(message => refusal(1, "line {e.line}: {message}")).has(ran)
     return
   }
@@ -167,8 +172,10 @@ test "a business's whole statement matches the model" (year: Year, steps: Steps,
   entries = histories.entries_for(steps)
   expect model.accounts_of(model.days_around(year), entries, false) succeeds
   with_tool(() => {
-    expect_as_model(year, entries, none)
-    expect_as_model(year, entries, through)
+    for move_out_day in MoveOutDay.all {
+      expect_as_model(year, entries, none, move_out_day)
+      expect_as_model(year, entries, through, move_out_day)
+    }
   })
 }
 
@@ -183,7 +190,7 @@ test "a slip in any row is refused or billed as the model has it" (
     for at in 0..entries.size {
       var slipped = copy entries
       histories.make_slip(edit slipped, at, slip)
-      expect_as_model(year, slipped, through)
+      for move_out_day in MoveOutDay.all { expect_as_model(year, slipped, through, move_out_day) }
     }
   })
 }
@@ -411,12 +418,12 @@ fn Cut.day_among(self, entries: [Entry]) -> Int {
 fn expect_run_as_model(
   days: [ModelDay],
   input: Str,
-  options: Str,
+  start: Str,
   accounts: [Account],
   from: Int,
   through: Int,
 ) {
-  command = "- --from {days[from].text} --through {days[through].text} {options}"
+  command = "{start} --from {days[from].text} --through {days[through].text}"
   expected = model.run_of(days, accounts, from, through)
   expect body_of(run_command(command, input: input)) == expected
 
@@ -435,12 +442,16 @@ test "a run matches the model, as a table and as CSV, for everyone and for each 
   (days, entries) = (model.days_around(year), histories.entries_for(steps))
   if entries.is_empty() { return }
   ends = [one.day_among(entries), other.day_among(entries)].sorted()
-  (input, accounts) = (model.file_of(days, entries), model.accounts_of(days, entries, false))
+  input = model.file_of(days, entries)
   with_tool(() => {
-    expect_run_as_model(days, input, "", accounts, ends[0], ends[1])
-    for account in accounts {
-      option = "--tenant {account.name.upper_ascii()}"
-      expect_run_as_model(days, input, option, [account], ends[0], ends[1])
+    for move_out_day in MoveOutDay.all {
+      start = command_for(move_out_day)
+      accounts = model.accounts_of(days, entries, move_out_day is :billable)
+      expect_run_as_model(days, input, start, accounts, ends[0], ends[1])
+      for account in accounts {
+        for_one = "{start} --tenant {account.name.upper_ascii()}"
+        expect_run_as_model(days, input, for_one, [account], ends[0], ends[1])
+      }
     }
   })
 }
@@ -481,6 +492,7 @@ test "back-to-back runs have each of the statement's lines once, and their figur
   (days, entries) = (model.days_around(year), histories.entries_for(steps))
   if entries.is_empty() { return }
   input = model.file_of(days, entries)
+  start = command_for(each(MoveOutDay.all))
 
   // The last run ends after the last row, so that no line of the statement is dated later.
   end = days.size - 1
@@ -488,7 +500,7 @@ test "back-to-back runs have each of the statement's lines once, and their figur
   with_tool(() => {
     var posted = List<Text>(), billed = 0, from = 0
     for through in last_days {
-      command = "- --from {days[from].text} --through {days[through].text}"
+      command = "{start} --from {days[from].text} --through {days[through].text}"
       body = body_of(run_command(command, input: input))
       lines = table_lines(body)
       expect csv_lines(run_command("{command} --csv", input: input).stdout) == lines
@@ -500,7 +512,7 @@ test "back-to-back runs have each of the statement's lines once, and their figur
       from = through + 1
     }
 
-    whole = body_of(run_command("- --through {days[end].text}", input: input))
+    whole = body_of(run_command("{start} --through {days[end].text}", input: input))
     expect posted.sorted() == table_lines(whole).sorted()
     expect billed == cents_at_end(whole[whole.size - 1])
   })
@@ -513,11 +525,12 @@ test "rows dated after a run's last day change nothing that it prints" (
 ) with scenarios {
   (days, entries) = (model.days_around(year), histories.entries_for(steps))
   first_day = entries.map(entry => entry.day).min() else return
+  start = command_for(each(MoveOutDay.all))
   with_tool(() => {
     // Each run ends on the eve of a row.
     for next in Set.of(entries.map(entry => entry.day).filter(day => day > first_day)) {
       from = max(0, next - 1 - Int(length))
-      command = "- --from {days[from].text} --through {days[next - 1].text}"
+      command = "{start} --from {days[from].text} --through {days[next - 1].text}"
       so_far =
         run_command(command, input: model.file_of(days, entries.filter(entry => entry.day < next)))
       expect so_far.exit_code == 0
@@ -751,5 +764,50 @@ test "a unit that's let again on its move-out day is billed once, even under --t
 test "the help gives --bill-move-out-day" with scenarios {
   with_tool(() => {
     expect run_command("--help").stdout.contains("\n  --bill-move-out-day ")
+  })
+}
+
+// How many times the printed rows have each tenant pay for each unit on each day, if not 0.
+fn days_paid(
+  days: [ModelDay],
+  input: Str,
+  move_out_day: MoveOutDay,
+) -> Map<(Text, Text, Int), Int> {
+  dates = "--from {days[0].text} --through {days[days.size - 1].text}"
+  ran = run_command("{command_for(move_out_day)} {dates} --csv", input: input)
+  expect ran.exit_code == 0
+
+  var paid = Map<(Text, Text, Int), Int>()
+  for row in ran.stdout.lower_ascii().lines()[1..] {
+    [date, tenant, unit, item, _, _, count, ..] = row.split(',').list() else panic("a short row")
+    first = days.find_where(each => each.text == date) else panic("the date is in the run")
+    for day in first..first + (count.to_int() else panic("the days are a number")) {
+      paid.get_or_insert((tenant, unit, day), 0) += if item.ends_with("charge") { 1 } else { -1 }
+    }
+  }
+
+  paid.retain((_, times) => times != 0)
+  paid
+}
+
+// This reads only the file and what is printed, and doesn't ask the model who should pay.
+test "the option only adds move-out days, and each unit that's moved out of is paid for once" (
+  year: Year,
+  steps: Steps,
+) with scenarios {
+  (days, entries) = (model.days_around(year), histories.entries_for(steps))
+  if entries.is_empty() { return }
+  input = model.file_of(days, entries)
+  move_outs = entries
+    .filter(entry => entry.kind == :move_out)
+    .map(entry => (entry.tenant.lower_ascii(), entry.unit.lower_ascii(), entry.day))
+  with_tool(() => {
+    (before, after) = (days_paid(days, input, :free), days_paid(days, input, :billable))
+    expect before.all((key, times) => after.get(key) == times)
+    expect after.all((key, times) => times == 1 and (before.has(key) or move_outs.has(key)))
+
+    unit_days = Set.of(after.map((key, _) => (key.1, key.2)))
+    expect unit_days.size == after.size
+    expect move_outs.all(key => unit_days.has((key.1, key.2)))
   })
 }

@@ -39,6 +39,13 @@ cents=$(awk -F, 'NR > 1 { sub(/\./, "", $10); sum += $10 } END { printf "%.0f", 
 "$PROGRAM" in --from 2021-01-01 --through 2024-12-31 --tenant 'tenant 9999' > out
 expect_figures out '1199.88 4799.52 5999.40'
 
+# Each move-out is on a billing day in January, which costs 3.23. But anchors 29, 30 and 31 have
+# shorter periods then, so their 322 tenants each pay 3.33, 3.45 and 3.57.
+"$PROGRAM" in --bill-move-out-day > out
+expect_total 60026512.52
+"$PROGRAM" in --bill-move-out-day --from 2025-01-01 --through 2025-02-01 --csv > out 2> err
+expect_figures err '59994000.00 32512.52 60026512.52'
+
 # 9,998 years are 119,976 periods.
 printf '%s\n0001-01-31,Ann,move-in,A1,,1.00,\n' "$header" > in
 "$PROGRAM" in --through 9998-12-31 > out
