@@ -1,5 +1,5 @@
 // Plays the rows in order of date, to find each tenant's stays.
-part ledger/terms, ledger/proofs
+part ledger/terms, ledger/proofs, ledger/move_out_proofs
 
 import time { Date }
 import ./calendar { Anchor }
@@ -68,10 +68,38 @@ pub fn tenants_in(take all_rows: List<Row>, move_out_day: MoveOutDay) -> List<Te
     }
   }
 
-  // No unit is paid for twice on one day, whether by one tenant or by two.
+  // No unit is held twice on one day, whether by one tenant or by two.
   claim if succeeds {
     every unit: NameKey {
       every day: Date { result.sum(tenant => stays_in(tenant, unit, day)) <= 1 }
+    }
+  }
+
+  // Nor is it paid for twice, even on the day of a move-out.
+  claim if succeeds {
+    every unit: NameKey {
+      every day: Date { result.sum(tenant => times_paid(tenant, unit, day)) <= 1 }
+    }
+  }
+
+  // The only extra days that a tenant pays for are billable days on which they moved out.
+  claim if succeeds {
+    every tenant in result {
+      every who: NameKey {
+        if has_key(tenant.name, who) { pays_only_for(tenant, who, old all_rows, move_out_day) }
+      }
+    }
+  }
+
+  // A billable move-out day is always paid for. So it's only free to the tenant who moved out if
+  // another stay in the unit pays for it.
+  claim if succeeds and move_out_day is :billable {
+    every row in old all_rows {
+      every unit: NameKey {
+        if moves_out(row, unit, row.date) {
+          any tenant in result { times_paid(tenant, unit, row.date) > 0 }
+        }
+      }
     }
   }
 
@@ -91,13 +119,23 @@ pub fn tenants_in(take all_rows: List<Row>, move_out_day: MoveOutDay) -> List<Te
       every ahead in at..days.size { row.date <= days[ahead][0].date }
     }
 
+    invariant ledger.last_out.is_empty() and ledger.has_billed(joined(days[..at]), move_out_day)
+    invariant every row in joined(days[..at]) {
+      every ahead in at..days.size { row.date != days[ahead][0].date }
+    }
+
+    spec morning = ledger
     ledger.play_day(same_day, proof_only(joined(days[..at])))
-    if move_out_day is :billable { ledger.bill_move_outs(same_day[0].date) }
-    ledger.last_out.clear()
+    spec evening = ledger
+    ledger.end_day(same_day[0].date, move_out_day)
+    proof billing_changes_no_move(evening, ledger, joined(days[..at]) + same_day, same_day[0].date)
+    proof one_more_day_billed(morning, evening, ledger, joined(days[..at]), same_day, move_out_day)
   }
 
   proof order_does_not_matter(ledger, all_rows, old all_rows)
   proof from_keys_to_tenants(ledger, old all_rows)
+  proof billing_in_any_order(ledger, all_rows, old all_rows, move_out_day)
+  proof what_each_tenant_pays(ledger, old all_rows, move_out_day)
   ledger.tenants.values()
 }
 
@@ -106,8 +144,14 @@ fn Ledger.play_day(edit self, same_day: [Row], earlier: ProofOnly<[Row]>) {
   proved require same_day.size > 0, every row in same_day { row.date == same_day[0].date }
   proved require every row in earlier { row.date <= same_day[0].date }
   proved require @is_sound(same_day[0].date), @has_played(earlier), @lets_each_unit_once()
+  proved require @last_out.is_empty()
   claim if succeeds {
     @is_sound(same_day[0].date) and @has_played(earlier + same_day) and @lets_each_unit_once()
+  }
+
+  claim if succeeds { @has_the_past_of(old self, same_day[0].date) }
+  claim if succeeds {
+    @lists_leavers(same_day[0].date) and @has_noted(old self, same_day)
   }
 
   claim if fails Mistake { line, .. } {
@@ -118,6 +162,7 @@ fn Ledger.play_day(edit self, same_day: [Row], earlier: ProofOnly<[Row]>) {
   for at, row in same_day {
     invariant @is_sound(today) and @has_played(earlier + same_day[..at])
     invariant @has_the_past_of(old self, today) and @only_adds(old self, same_day[..at])
+    invariant @lists_leavers(today) and @has_noted(old self, same_day[..at])
 
     spec before = self
     @play(row)
@@ -135,14 +180,48 @@ fn Ledger.play_day(edit self, same_day: [Row], earlier: ProofOnly<[Row]>) {
   proof checking_arrivals_is_enough(old self, self, same_day, today)
 }
 
+fn Ledger.end_day(edit self, today: Date, move_out_day: MoveOutDay) {
+  proved require @lists_leavers(today)
+  claim @last_out.is_empty() and @has_same_moves(old self)
+  claim @has_billed_leavers(old self, today, move_out_day)
+
+  if move_out_day is :billable { @bill_move_outs(today) }
+  @last_out.clear()
+}
+
 // Bills the day to the last tenant out of each unit that has been left empty. If a unit has someone
 // in it at the day's end, they pay for that day, and billing a move-out would charge for it twice.
 fn Ledger.bill_move_outs(edit self, today: Date) {
+  proved require @lists_leavers(today)
+  claim @has_same_moves(old self)
+  claim @has_billed_leavers(old self, today, :billable)
+
   for unit, leaver in @last_out {
+    invariant @has_same_moves(old self)
+    invariant every ahead: NameKey {
+      if _rest.has(ahead) { @lists_leaver(ahead, today) }
+    }
+
+    invariant every who: NameKey {
+      every place: NameKey {
+        every day: Date {
+          @billed(who, place, day) - (old self).billed(who, place, day)
+            == Int(day == today and not _rest.has(place) and (old self).is_last_out(who, place))
+        }
+      }
+    }
+
     occupants = @occupants.get(unit) else panic("the unit has been moved out of")
+    prove occupants.is_empty() or @listed(occupants.keys()[0], unit) == 1
+    prove every who: NameKey {
+      (old self).is_last_out(who, unit) == (who == leaver.who and occupants.is_empty())
+    }
+
     if occupants.is_empty() {
       edit tenant = @tenants.get(leaver.who) else panic("anyone who was in a unit has moved in")
+      spec before = tenant
       tenant.bill_move_out(leaver.at, today)
+      proof counts_after_billing(before, tenant, leaver.at, today)
     }
   }
 }
@@ -151,6 +230,7 @@ fn Ledger.play(edit self, row: Row) {
   proved require @is_sound(row.date)
   claim if succeeds { @is_sound(row.date) }
   claim if succeeds { @follows(old self, row) }
+  claim if succeeds { @notes(old self, row) }
   claim succeeds == (old self).permits(row)
   claim if fails Mistake { line, .. } { line == row.line }
 
@@ -165,6 +245,7 @@ fn Ledger.move_in(edit self, row: Row, rent: Rent, anchor: Anchor?) {
   proved require row.action == :move_in(rent, anchor)
   proved require @lists_open_stays(row.date)
   claim if succeeds { @follows(old self, row) }
+  claim if succeeds { @notes(old self, row) }
   claim succeeds == (old self).permits(row)
   claim if fails Mistake { line, .. } { line == row.line }
 
@@ -184,6 +265,7 @@ fn Ledger.transfer(edit self, row: Row, to_unit: Str, rent: Rent) {
   proved require row.action == :transfer(to_unit, rent)
   proved require @lists_open_stays(row.date)
   claim if succeeds { @follows(old self, row) }
+  claim if succeeds { @notes(old self, row) }
   claim succeeds == (old self).permits(row)
   claim if fails Mistake { line, .. } { line == row.line }
 
@@ -202,6 +284,7 @@ fn Ledger.move_out(edit self, row: Row) {
   proved require row.action is :move_out
   proved require @lists_open_stays(row.date)
   claim if succeeds { @follows(old self, row) }
+  claim if succeeds { @notes(old self, row) }
   claim succeeds == (old self).permits(row)
   claim if fails Mistake { line, .. } { line == row.line }
 

@@ -135,6 +135,18 @@ pub proof fn rounding_is_under_a_cent(stay: Stay, period: Period) {
   claim (cost(stay, period) * period.length() - stay.rent.units * days).abs() < period.length()
 }
 
+// Billing a move-out costs one day's share, to within a cent, and only in that day's period.
+pub proof fn a_billed_move_out_costs_one_day(free: Stay, left: Move, period: Period) {
+  require free.departure == some(left), left.event == :move_out, not free.is_move_out_billed
+
+  spec extra = cost(Stay { ..free, is_move_out_billed: true }, period) - cost(free, period)
+  claim if period.has(left.date) {
+    extra >= 0 and (extra * period.length() - free.rent.units).abs() < period.length()
+  } else {
+    extra == 0
+  }
+}
+
 // Cutting a stay in two, at any day and into any units of the same rent, costs nothing.
 pub proof fn an_equal_transfer_is_free(whole: Stay, before: Stay, after: Stay, period: Period) {
   require before.rent == whole.rent, after.rent == whole.rent

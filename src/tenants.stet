@@ -39,6 +39,7 @@ pub fn Tenant.can_leave(self, at: Size, date: Date) -> Bool {
 // The same stays, except that the one at this position has ended.
 pub spec fn ending(before: [Stay], at: Size, departure: Move) -> [Stay] {
   require at < before.size, before[at].arrival.date <= departure.date
+  require not before[at].is_move_out_billed
 
   before.with_item_at(at, Stay { ..before[at], departure })
 }

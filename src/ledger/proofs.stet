@@ -220,6 +220,12 @@ proof fn counts_after_move(before: Tenant, after: Tenant, at: Size, row: Row) {
       stays_ended(after, unit, left) == stays_ended(before, unit, left) + Int(ends(row, unit, left))
     }
   }
+
+  claim every unit: NameKey {
+    every day: Date {
+      move_outs_billed(after, unit, day) == move_outs_billed(before, unit, day)
+    }
+  }
 }
 
 proof fn one_more_row(before: Ledger, after: Ledger, played: [Row], row: Row) {
@@ -313,7 +319,7 @@ proof fn days_are_in_order(sorted: [Row]) {
 
   claim every same_day in days { sorted[0].date <= same_day[0].date }
   claim every later in 0..days.size {
-    every earlier in 0..later { days[earlier][0].date <= days[later][0].date }
+    every earlier in 0..later { days[earlier][0].date < days[later][0].date }
   }
 
   if sorted.size > 0 { days_are_in_order(sorted[days[0].size..]) }

@@ -27,6 +27,33 @@ spec fn stays_in(tenant: Tenant, unit: NameKey, day: Date) -> Int {
   tenant.stays.count(stay => has_key(stay.unit, unit) and stay.occupies(day))
 }
 
+// How many of the tenant's stays in the unit pay for that day as the day of their move-out.
+spec fn move_outs_billed(tenant: Tenant, unit: NameKey, day: Date) -> Int {
+  tenant.stays.count(stay => has_key(stay.unit, unit) and stay.pays_to_move_out_on(day))
+}
+
+// How many of the tenant's stays in the unit pay for that day, for either reason.
+spec fn times_paid(tenant: Tenant, unit: NameKey, day: Date) -> Int {
+  tenant.stays.count(stay => has_key(stay.unit, unit) and stay.pays_for(day))
+}
+
+spec fn moves_out(row: Row, unit: NameKey, day: Date) -> Bool {
+  row.action is :move_out and has_key(row.unit, unit) and row.date == day
+}
+
+// Whether the tenant pays for the days that they have a unit, and for no others, except that a
+// billable day on which they moved out of it may be paid for too.
+spec fn pays_only_for(tenant: Tenant, who: NameKey, all_rows: [Row], lease: MoveOutDay) -> Bool {
+  every unit: NameKey {
+    every day: Date {
+      times_paid(tenant, unit, day) == stays_in(tenant, unit, day)
+        or (lease is :billable
+          and times_paid(tenant, unit, day) > stays_in(tenant, unit, day)
+          and any row in all_rows { has_key(row.tenant, who) and moves_out(row, unit, day) })
+    }
+  }
+}
+
 // Whether the tenant is in each unit on just the days that their rows put them there.
 spec fn has_the_units_of(tenant: Tenant, all_rows: [Row]) -> Bool {
   every who: NameKey {
