@@ -101,20 +101,6 @@ proof fn counts_after_billing(before: Tenant, after: Tenant, at: Size, today: Da
   }
 }
 
-proof fn same_counts(tenant: Tenant, was: Tenant) {
-  require is_same_but_for_billing(tenant, was)
-  claim every unit: NameKey {
-    every day: Date { stays_in(tenant, unit, day) == stays_in(was, unit, day) }
-  }
-
-  claim every start: Start { stays_begun(tenant, start) == stays_begun(was, start) }
-  claim every unit: NameKey {
-    every left: Move {
-      stays_ended(tenant, unit, left) == stays_ended(was, unit, left)
-    }
-  }
-}
-
 spec fn Ledger.has_same_counts(self, before: Ledger, who: NameKey) -> Bool {
   (every start: Start { @begun(who, start) == before.begun(who, start) }) and every unit: NameKey {
     (every day: Date { @held(who, unit, day) == before.held(who, unit, day) })
@@ -125,10 +111,6 @@ spec fn Ledger.has_same_counts(self, before: Ledger, who: NameKey) -> Bool {
 proof fn same_counts_for(before: Ledger, after: Ledger, who: NameKey) {
   require after.has_same_moves(before)
   claim after.has_same_counts(before, who)
-
-  if before.tenants.get(who) is some(was) and after.tenants.get(who) is some(tenant) {
-    same_counts(tenant, was)
-  }
 }
 
 proof fn billing_changes_no_move(before: Ledger, after: Ledger, played: [Row], today: Date) {
