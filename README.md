@@ -75,14 +75,32 @@ first line, the choices and the three closing lines go to standard error.
 
 Names are written unaltered, so a spreadsheet may take one that begins with `=` for a formula.
 
+## Billing the move-out day
+
+    tmp/main examples/tenants.csv --bill-move-out-day
+
+If a site's lease has the tenant pay for the day that they move out, add `--bill-move-out-day`, and
+enter the day that they really left. It works with a statement, a run, `--csv` and `--tenant`.
+
+**Use it for all of a site's runs or for none.** It changes the date and amount of past credits too,
+so runs with and without it don't join up, and could post a credit twice or miss it.
+
+- The Move-out credit is from the day after the move-out, so it may be in the next run.
+- A move-out on a period's last day has no credit. One on a billing day is charged that period's
+  rent, and credited from the next day. Moving in and out on one day costs that day.
+- No unit is paid for twice on one day. So if someone else has the unit at the end of the move-out
+  day, they pay for it, and the tenant who left is credited from that day, as without the option.
+  Likewise, the day of a rent change is billed only at the new rent. If two move out of a unit on
+  one day and leave it empty, the later row pays.
+
 ## How it bills
 
 - Rent is charged in advance, to the end of the period. Leaving a unit credits the rest of it.
 - Each line is rent × days ÷ the period's length, rounded to the nearest cent, with half a cent
   going away from zero. A stay that is both charged and credited for part of one period is rounded
   twice, so it can differ by a cent from rounding its days once.
-- The move-in day is billable and the move-out day is not. The day of a transfer goes to the new
-  unit.
+- The move-in day is billable and the move-out day is not, unless `--bill-move-out-day` is given.
+  The day of a transfer goes to the new unit.
 
 Every statement begins by stating these choices and the input layout.
 
@@ -107,7 +125,11 @@ Every statement begins by stating these choices and the input layout.
 - Each move-in or transfer begins one stay in a unit, with the row's unit, rent and date. Each
   transfer or move-out ends one, in the row's unit and on its date. Nothing else begins or ends one.
 - On any day, a tenant has just the units that their rows up to that day have entered and not left.
-- No unit is held twice on one day, whether by one tenant or by two.
+- No unit is held or paid for twice on one day, whether by one tenant or by two.
+- A tenant pays for each day that they have a unit. The only other days that they pay for are days
+  on which they moved out of it, and only with `--bill-move-out-day`.
+- With that option, a unit is always paid for on a day that someone moved out of it. Which of
+  several move-outs on that day pays is only tested.
 
 A row, when its turn comes, is proved to be refused just if it changes an anchor, leaves a unit that
 its tenant isn't in, or enters one that they are in. At the day's end it's refused just if they
@@ -120,10 +142,14 @@ that:
   the last day of a month that is too short for it.
 - The bills are in order. No period has two, and none begins after the `--through` date.
 - To the end of the period that the `--through` date is in, the charges less the credits cover each
-  day once for each unit that the tenant had on it. They cover no other day.
+  day once for each unit that the tenant had on it, or whose move-out on it is billed. They cover no
+  other day.
 - Each line has the unit and rent of one of the tenant's stays. It runs from that stay's arrival or
-  departure, or else from the period's start, and its days are those from then to the period's end.
-  Its amount is its rent × its days ÷ the period's length, to the nearest cent.
+  departure, from the day after a billed move-out, or else from the period's start, and its days are
+  those from then to the period's end. Its amount is its rent × its days ÷ the period's length, to
+  the nearest cent.
+- Billing a move-out adds one day's share of the rent to that day's period, to within a cent, and
+  nothing to any other.
 - A transfer gives its day to the new unit and not the old one, and neither adds nor loses a day.
 - A full period in a unit costs exactly its rent.
 - A transfer to a unit of the same rent changes no period's total.
@@ -167,3 +193,7 @@ invisible character and kind of space, and notes with stray quotes in every colu
 Runs are compared with the model too, as tables and as CSV, for everyone and for each tenant. Apart
 from the model, generated histories are cut into back-to-back runs whose lines and figures have to
 make up the statement, and are run with and without the rows that come after a run's last day.
+
+The three-row files, and the generated histories of three tenants, are tried with and without
+`--bill-move-out-day`. The days that the two print are also compared with each other, to check that
+only move-out days are added.
