@@ -128,12 +128,12 @@ Every statement begins by stating these choices and the input layout.
 - No unit is held or paid for twice on one day, whether by one tenant or by two.
 - A tenant pays for each day that they have a unit. The only other days that they pay for are days
   on which they moved out of it, and only with `--bill-move-out-day`.
-- With that option, a unit is always paid for on a day that someone moved out of it. Which of
-  several move-outs on that day pays is only tested.
+- With that option, someone pays for a unit on each day that it's moved out of. That's whoever has
+  it at the day's end, or else a tenant who moved out. Which of several pays is only tested.
 
-A row, when its turn comes, is proved to be refused just if it changes an anchor, leaves a unit that
-its tenant isn't in, or enters one that they are in. At the day's end it's refused just if they
-share the unit that it entered. That a whole file with no mistake is accepted is only tested.
+It's also proved that a row that has been read is refused for these reasons, and no others: it
+changes an anchor, leaves a unit that its tenant isn't in, enters one that they are in, or has them
+sharing a unit at the day's end. That a whole file with no mistake is accepted is only tested.
 
 **From stays to bills.** Given a tenant's anchor and stays, it's proved for every date and rent
 that:
@@ -150,18 +150,23 @@ that:
   the nearest cent.
 - Billing a move-out adds one day's share of the rent to that day's period, to within a cent, and
   nothing to any other.
-- A transfer gives its day to the new unit and not the old one, and neither adds nor loses a day.
-- A full period in a unit costs exactly its rent.
-- A transfer to a unit of the same rent changes no period's total.
+- A stay that covers a full period costs exactly its rent.
 - Each stay's cost in a period is less than a cent from its exact share, and is never below zero or
   above the rent. A period's total is the sum of those costs.
+- A transfer gives its day to the new unit and not the old one, and neither adds nor loses a day.
+- A transfer to a unit of the same rent changes no period's total.
+
+The two rules about transfers are proved apart from any billed move-out day. With
+`--bill-move-out-day`, a transfer can change whether a move-out is billed, and so change a total by
+a day's rent. A rent change and then a transfer on one day even bill that day for both units, which
+is a bug. [REVIEWS.md](REVIEWS.md) has examples.
 
 **From bills to runs.** Given a tenant's anchor and stays, it's proved for any run's dates that:
 
-- The run has just those lines of their statement that are dated in it, each as often, under the
-  same period and at the same amount. That holds for a statement to its last day or any later one.
-- Their part of the run's total is the sum of those lines. Their parts of "Billed before" and
-  "Billed through" are the sums of the statement's lines before its first day, and up to its last.
+- The run has just the lines of their statement that are dated in the run, with none lost, repeated
+  or changed. The statement may be through the run's last day or any later one.
+- Their part of the run's total is the sum of those lines. Their part of "Billed before" is the sum
+  of their lines before the run, and their part of "Billed through" is the two together.
 - Their part of "Billed before" is their part of the previous run's "Billed through", if that run
   ended the day before.
 - No stay has a line before it begins, and ending it changes none of its lines of an earlier date.
@@ -188,7 +193,8 @@ compiler couldn't prove safe are checked at run time.
 with it for every three rows of a business with two tenants, two units and two dates. The command's
 tables, totals and refusals are compared with it on generated histories of three tenants, with units
 that change hands, rows out of order, and a slip in each row in turn. Names are tried with every
-invisible character and kind of space, and notes with stray quotes in every column.
+invisible character and kind of space that they may hold, and notes with stray quotes in every
+column.
 
 Runs are compared with the model too, as tables and as CSV, for everyone and for each tenant. Apart
 from the model, generated histories are cut into back-to-back runs whose lines and figures have to
