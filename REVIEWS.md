@@ -69,3 +69,72 @@ example: if `rent` is the last column, a file that's cut short can bill 12 for 1
 - Options given twice. The last wins, so `--tenant Ann --tenant Bob` bills only Bob.
 - Size, with the option: 450,000 rows for 30,000 tenants took 6 s. One tenant with 50,000 stays,
   100,000 move-outs from one unit on one day, and a 20 MB note each took under a second.
+
+## 2027-01-06, second review, at 5a25dbe
+
+Two small bugs were found, both in which names count as the same. The bug above is still open, and
+is worse than either. The inputs again leave out the header.
+
+### Bug: Weiß and Weiss are billed as one tenant
+
+    2024-01-01,Jan Weiß,move-in,A1,,100,
+    2024-01-20,Jan Weiss,move-in,B1,,100,
+
+**The right answer** is two tenants, with anchors 1 and 20, who owe 100.00 each. The owner settled
+that nearly identical names stay different, and README.md's Limits say so. These are two surnames,
+and no rule in NOTES.md tells the clerk that they need an account number. The program does give
+that answer for Jan Weis.
+
+**The program** prints one tenant and exits 0. Jan Weiß is charged 138.71 for both units, with B1
+on anchor 1, and Jan Weiss gets no bill. `--tenant 'Jan Weiss'` prints Jan Weiß's statement.
+
+The owner may prefer this, since both are WEISS in capitals. If so, the Limits should say it.
+
+### Bug: a Turkish name in capitals opens a second account
+
+    2024-01-01,Ali Yılmaz,move-in,A1,,100,
+    2024-01-20,ALI YILMAZ,move-in,B1,,100,
+
+**The right answer** is one tenant, with anchor 1, who owes 138.71. NOTES.md says that names ignore
+case, and YILMAZ is Yılmaz in capitals. The program does give that answer for Yilmaz with a dot.
+
+**The program** prints two tenants, with anchors 1 and 20, totals 200.00, and exits 0. İpek and ipek
+are split too. Given only the first row, it refuses a move-out from A1 by ALI YILMAZ, and
+`--tenant 'ALI YILMAZ'` exits 2.
+
+### For the owner to decide
+
+Each of these was seen, and none is ruled out by README.md or NOTES.md.
+
+1. **With the option, one tenant's equal transfer can change another's bill.** Ann has A1 at 100
+   from 2024-01-01 and moves out on the 10th, the day that Bob moves into it. She pays 29.03. If Bob
+   then transfers to B1 at the same rent that day, she pays 32.26. This belongs with NOTES.md's open
+   question, as does the next.
+2. **With the option, a one-day stay can be free.** Take the same Ann, with Bob moving into A1 and
+   out again on the 10th. If her move-out row comes after his, he has "Nothing to bill", though the
+   ticket gives a one-day stay "the usual Move-in charge".
+3. **A comma in a rent can pass for an anchor.** `2024-01-10,Ann,move-in,A1,,1,025` is billed at
+   1.00 a month on anchor 25, and `99,25` there at 99.00, with exit 0. It takes a row typed by hand
+   that also lacks its last comma. With that comma, it's refused.
+4. **"Billed before" misses a posted row that is given to another tenant.** Ann and Bob both have
+   anchor 1. Change Ann's move-in of 2024-01-01, at 50, to Bob's, and February's three figures stay
+   the same, though January's 50.00 was posted to Ann. README.md doesn't say that figures which
+   match can still hide a change.
+
+### What was tried
+
+- 3,000 random histories with up to five moves a day, checked against the promises in SPEC.md and
+  the tickets, where the last review used a model of NOTES.md. With and without the option,
+  back-to-back runs always joined up, and later rows changed no run. An added equal transfer changed
+  no total without the option. With it, it changed one in 345 histories, each of which had a unit
+  let again on a move-out day.
+- Names that differ by case in German, Turkish and Greek, by a ligature, or by a variant of a kanji.
+- Stray quotes with six kinds of line ending. They hid a row only where the line between them ended
+  in a bare CR and the others in LF. Also the line that's blamed after blank and multi-line rows.
+- Rents and anchors at and past the largest number, signed dates, and 22 odd command lines.
+- A named pipe, slow and non-blocking pipes, closed standard input and error, a limit on file size,
+  output sent to the input file, and other time zones.
+- The order of 179,700 interleaved rows with 600 on a date, which gave the sorted file's statement.
+- Size: 200,000 tenants in one unit, and 100,000 move-outs on a day, each took about a second or
+  less. The slowest was one tenant with 50,000 stays and a year typed as 0024, at 6 s. The most
+  memory was 719 MB, for one tenant with 600 units billed to 2204.
