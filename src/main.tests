@@ -761,6 +761,63 @@ test "a unit that's let again on its move-out day is billed once, even under --t
   })
 }
 
+test "a rent change and a transfer on one day bill only the new unit" with scenarios {
+  input = header + """
+    2024-01-01,Ann,move-in,A1,,100,
+    2024-02-01,Ann,move-out,A1,,,
+    2024-02-01,Ann,move-in,A1,,120,
+    2024-02-01,Ann,transfer,A1,B1,120,
+    """
+  body = """
+    Ann, anchor day 1
+    Period                    Item             Unit  From         Days    Rent  Amount
+    2024-01-01 to 2024-01-31  Move-in charge   A1    2024-01-01  31/31  100.00  100.00
+                              Period total                                      100.00
+    2024-02-01 to 2024-02-29  Transfer charge  B1    2024-02-01  29/29  120.00  120.00
+                              Period total                                      120.00
+    Tenant total                                                                220.00
+
+    Total for all tenants: 220.00
+    """
+  with_tool(() => {
+    expect run_command("- --bill-move-out-day", input: input) == CommandResult {
+      stdout: billable_page(
+        "Rent for the billing periods that begin on or before 2024-02-01",
+        body,
+      ),
+    }
+  })
+}
+
+test "a rent change is passed over in choosing the last row to move out" with scenarios {
+  input = header + """
+    2027-04-01,Ann,move-in,A1,,300,
+    2027-04-01,Cy,move-in,C1,,300,
+    2027-04-11,Bo,move-in,A1,,90,1
+    2027-04-11,Bo,move-out,A1,,,
+    2027-04-11,Ann,move-out,A1,,,
+    2027-04-11,Ann,move-in,A1,,330,
+    2027-04-11,Ann,transfer,A1,B1,330,
+    2027-04-11,Cy,move-out,C1,,,
+    2027-04-11,Cy,move-in,C1,,360,
+    2027-04-11,Cy,move-out,C1,,,
+    """
+  csv_rows = """
+    2027-04-11,Ann,A1,Move-out credit,2027-04-01,2027-04-30,20,30,300.00,-200.00
+    2027-04-11,Ann,B1,Transfer charge,2027-04-01,2027-04-30,20,30,330.00,220.00
+    2027-04-11,Cy,C1,Move-out credit,2027-04-01,2027-04-30,20,30,300.00,-200.00
+    2027-04-11,Cy,C1,Move-in charge,2027-04-01,2027-04-30,20,30,360.00,240.00
+    2027-04-12,Cy,C1,Move-out credit,2027-04-01,2027-04-30,19,30,360.00,-228.00
+    2027-04-11,Bo,A1,Move-in charge,2027-04-01,2027-04-30,20,30,90.00,60.00
+    2027-04-12,Bo,A1,Move-out credit,2027-04-01,2027-04-30,19,30,90.00,-57.00
+    """
+  with_tool(() => {
+    options = "--bill-move-out-day --from 2027-04-02 --through 2027-04-30 --csv"
+    ran = run_command("- {options}", input: input)
+    expect ran.exit_code == 0 and ran.stdout == "{csv_header}\n{csv_rows}\n"
+  })
+}
+
 test "the help gives --bill-move-out-day" with scenarios {
   with_tool(() => {
     expect run_command("--help").stdout.contains("\n  --bill-move-out-day ")
