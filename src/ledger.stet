@@ -82,22 +82,26 @@ pub fn tenants_in(take all_rows: List<Row>, move_out_day: MoveOutDay) -> List<Te
     }
   }
 
-  // The only extra days that a tenant pays for are billable days on which they moved out.
+  // The only extra days that a tenant pays for are billable days on which they moved out, other
+  // than as part of a rent change. The sort keeps the rows of one date in the file's order.
+  spec in_order = (old all_rows).sorted_by(row => row.date)
   claim if succeeds {
     every tenant in result {
       every who: NameKey {
-        if has_key(tenant.name, who) { pays_only_for(tenant, who, old all_rows, move_out_day) }
+        if has_key(tenant.name, who) { pays_only_for(tenant, who, in_order, move_out_day) }
       }
     }
   }
 
-  // A billable move-out day is always paid for. So it's only free to the tenant who moved out if
-  // another stay in the unit pays for it.
+  // A billable move-out day is only free to the tenant if another stay in the unit pays for it, or
+  // if the move-out is part of a rent change.
   claim if succeeds and move_out_day is :billable {
-    every row in old all_rows {
+    every who: NameKey {
       every unit: NameKey {
-        if moves_out(row, unit, row.date) {
-          any tenant in result { times_paid(tenant, unit, row.date) > 0 }
+        every day: Date {
+          if gives_up(in_order, who, unit, day) {
+            any tenant in result { times_paid(tenant, unit, day) > 0 }
+          }
         }
       }
     }

@@ -286,3 +286,91 @@ test "any three rows are played or refused as the model has it" {
     }
   }
 }
+
+// What the tenants have before a busy day: nothing, one unit, one each, or both units for Ann.
+fn possible_mornings() -> List<List<Entry>> {
+  ann = Entry { day: 0, tenant: "Ann", kind: :move_in, unit: "a", cents: 100 }
+  [[], [ann], [ann, Entry { ..ann, tenant: "Bo", unit: "b" }], [ann, Entry { ..ann, unit: "b" }]]
+}
+
+fn is_in(entries: [Entry], tenant: Str, unit: Str) -> Bool {
+  entries.count(entry => entry.names(tenant, unit)) % 2 == 1
+}
+
+// Every way to add one to `length` moves on the second day, each of which its tenant can make.
+fn busy_days(entries: List<Entry>, length: Int) -> List<List<Entry>> {
+  var moves = List<Entry>()
+  for tenant in ["Ann", "Bo"] {
+    for (unit, to_unit) in [("a", "b"), ("b", "a")] {
+      kind: model.Kind = if is_in(entries, tenant, unit) { :move_out } else { :move_in }
+      entry = Entry { day: 1, tenant, kind, unit, cents: entries.size }
+      moves.push(entry)
+      if kind == :move_out and not is_in(entries, tenant, to_unit) {
+        moves.push(Entry { ..entry, kind: :transfer, to_unit })
+      }
+    }
+  }
+
+  var found = moves.map(move => entries + [move])
+  if length > 1 {
+    for move in moves { found.append(busy_days(entries + [move], length - 1)) }
+  }
+
+  found
+}
+
+test "any five moves on one day are billed as the model has it" {
+  days = copy model.days_around(2024)[..3]
+  for entries in busy_days(possible_mornings()[each(0..4)], 5) {
+    expect_as_model(days, entries, :billable)
+  }
+}
+
+// Each tenant, unit and day that is paid for, or none if the rows are refused.
+fn days_paid(days: [ModelDay], entries: [Entry], move_out_day: MoveOutDay) -> List<Text>? {
+  found = tenants_in(rows.read(model.file_of(days, entries)), move_out_day) catch _ { return none }
+  var paid = List<Text>()
+  for tenant in found {
+    for holding in as_account(tenant, days).holdings {
+      for day in holding.came..min(holding.went, days.size) {
+        paid.push("{tenant.name} {holding.unit} {days[day].text}")
+      }
+    }
+  }
+
+  paid.sorted()
+}
+
+// Every way to add one rent change to the second day, with or without other rows between its two.
+fn with_a_rent_change(entries: [Entry]) -> List<List<Entry>> {
+  var found = List<List<Entry>>()
+  for (tenant, unit) in [("Ann", "a"), ("Ann", "b"), ("Bo", "a"), ("Bo", "b")] {
+    leaves = Entry { day: 1, tenant: tenant.upper_ascii(), kind: :move_out, unit }
+    returns = Entry { day: 1, tenant, kind: :move_in, unit, cents: 120 }
+    for first in entries.count(entry => entry.day == 0)..=entries.size {
+      if not is_in(entries[..first], tenant, unit) { continue }
+      for second in first..=entries.size {
+        if entries[first..second].any(entry => entry.names(tenant, unit)) { break }
+        var changed = copy entries
+        changed.insert(second, returns)
+        changed.insert(first, leaves)
+        found.push(changed)
+      }
+    }
+  }
+
+  found
+}
+
+// This doesn't ask the model who should pay.
+test "a rent change never alters which days anyone pays for, whatever else happens that day" {
+  days = copy model.days_around(2024)[..3]
+  move_out_day = each(MoveOutDay.all)
+  for entries in busy_days(possible_mornings()[each(0..4)], 4) {
+    expected = days_paid(days, entries, move_out_day)
+    for changed in with_a_rent_change(entries) {
+      file = model.file_of(days, changed)  // This is compared so that a failure shows it.
+      expect (file, days_paid(days, changed, move_out_day)) == (file, expected)
+    }
+  }
+}

@@ -865,6 +865,10 @@ test "the option only adds move-out days, and each unit that's moved out of is p
 
     unit_days = Set.of(after.map((key, _) => (key.1, key.2)))
     expect unit_days.size == after.size
-    expect move_outs.all(key => unit_days.has((key.1, key.2)))
+    for at, entry in entries {
+      if model.is_real_move_out(entries, at) {
+        expect unit_days.has((entry.unit.lower_ascii(), entry.day))
+      }
+    }
   })
 }

@@ -169,10 +169,25 @@ pub fn accounts_of(days: [ModelDay], entries: [Entry], bills_move_outs: Bool) ->
   accounts
 }
 
-// Going up the file, each of the day's move-outs pays for it, unless someone already does.
+// Whether the entry takes the tenant into the unit or out of it.
+pub fn Entry.names(self, tenant: Str, unit: Str) -> Bool {
+  is_same(@tenant, tenant)
+    and (is_same(@unit, unit) or (@kind == :transfer and is_same(@to_unit, unit)))
+}
+
+// Whether the entry is a move-out that isn't part of a rent change.
+pub fn is_real_move_out(entries: [Entry], at: Size) -> Bool {
+  entry = entries[at]
+  next = entries[at + 1..].first_where(
+    each => each.day == entry.day and each.names(entry.tenant, entry.unit)
+  )
+  entry.kind == :move_out and next?.kind != :move_in
+}
+
+// Going up the file, each of the day's real move-outs pays for it, unless someone already does.
 fn add_move_out_day(edit accounts: List<Account>, entries: [Entry], today: Int) {
-  for entry in reverse entries {
-    if entry.day != today or entry.kind != :move_out { continue }
+  for at, entry in reverse entries {
+    if entry.day != today or not is_real_move_out(entries, at) { continue }
     is_paid_for = accounts.any(account => {
       account.holdings.any(each => is_same(each.unit, entry.unit) and each.went > today)
     })
@@ -180,10 +195,17 @@ fn add_move_out_day(edit accounts: List<Account>, entries: [Entry], today: Int) 
     if is_paid_for { continue }
     edit account =
       accounts.first_where(each => is_same(each.name, entry.tenant)) else panic("it was posted")
-    edit holding = account.holdings.last_where(
-      each => is_same(each.unit, entry.unit) and each.went_by == "Move-out"
-    ) else panic("it was posted")
-    holding.went = today + 1
+
+    // The tenant's nth move-out from the unit today ended the nth of these holdings.
+    ended = List.filled_by(account.holdings.size, position => position).filter(position => {
+      holding = account.holdings[position]
+      is_same(holding.unit, entry.unit) and holding.went == today and holding.went_by == "Move-out"
+    })
+
+    nth = entries[..at].count(
+      each => each.day == today and each.kind == :move_out and each.names(entry.tenant, entry.unit)
+    )
+    account.holdings[ended[nth]].went = today + 1
   }
 }
 

@@ -41,15 +41,44 @@ spec fn moves_out(row: Row, unit: NameKey, day: Date) -> Bool {
   row.action is :move_out and has_key(row.unit, unit) and row.date == day
 }
 
+spec fn is_about(row: Row, who: NameKey, unit: NameKey) -> Bool {
+  has_key(row.tenant, who) and (enters(row, unit) or leaves(row, unit))
+}
+
+// Whether the first of these rows to name the tenant and the unit is a move-in.
+spec fn moves_in_next(later: [Row], who: NameKey, unit: NameKey) -> Bool {
+  any at in 0..later.size {
+    is_about(later[at], who, unit)
+      and later[at].action is :move_in(_, _)
+      and every earlier in 0..at { not is_about(later[earlier], who, unit) }
+  }
+}
+
+// Whether the row is the tenant's move-out from the unit, and isn't part of a rent change. `later`
+// is the rest of the day's rows.
+spec fn is_real_move_out(row: Row, later: [Row], who: NameKey, unit: NameKey) -> Bool {
+  row.action is :move_out and is_about(row, who, unit) and not moves_in_next(later, who, unit)
+}
+
+// Whether the tenant moves out of the unit that day, other than as part of a rent change.
+spec fn gives_up(in_order: [Row], who: NameKey, unit: NameKey, day: Date) -> Bool {
+  same_day = rows_on(in_order, day)
+  any at in 0..same_day.size {
+    is_real_move_out(same_day[at], same_day[at + 1..], who, unit)
+  }
+}
+
+spec fn rows_on(in_order: [Row], day: Date) -> [Row] { in_order.filter(row => row.date == day) }
+
 // Whether the tenant pays for the days that they have a unit, and for no others, except that a
-// billable day on which they moved out of it may be paid for too.
-spec fn pays_only_for(tenant: Tenant, who: NameKey, all_rows: [Row], lease: MoveOutDay) -> Bool {
+// billable day on which they gave it up may be paid for too.
+spec fn pays_only_for(tenant: Tenant, who: NameKey, in_order: [Row], lease: MoveOutDay) -> Bool {
   every unit: NameKey {
     every day: Date {
       times_paid(tenant, unit, day) == stays_in(tenant, unit, day)
         or (lease is :billable
           and times_paid(tenant, unit, day) > stays_in(tenant, unit, day)
-          and any row in all_rows { has_key(row.tenant, who) and moves_out(row, unit, day) })
+          and gives_up(in_order, who, unit, day))
     }
   }
 }
