@@ -2,11 +2,7 @@
 
 ## Open questions about the spec
 
-- With `--bill-move-out-day`, who pays for a unit that is let again on the day that it's left? The
-  ticket would bill that day to both stays, which rule 7 forbids. For now it goes to whoever has the
-  unit at the day's end, and the one who moved out is credited from that day, as without the option.
-  A rent change, which is a move-out and a move-in, is treated the same way. The stated choice still
-  reads as the ticket gives it. If these leases do charge both, rule 7 needs that exception.
+None.
 
 ## Rules that must always hold
 
@@ -17,7 +13,9 @@
    charged to exactly one unit, the new one. The day that I move out is free, unless
    `--bill-move-out-day` is given. With it, the only extra days that I pay for are days on which I
    moved out.
-4. Moving between two equally priced units never changes my total, even by a cent.
+4. Moving between two equally priced units never changes my total, even by a cent. The one exception
+   is with `--bill-move-out-day`: the transfer's own lines still cancel, but it may change which
+   unit is empty at a day's end, and so whether a move-out day is billed.
 5. Part of a period costs my days' share of that period's actual length, to within a cent. It never
    costs more than the monthly rent, and I am never credited more than I was charged.
 6. A file with a mistake in it produces no bills, and the clerk is told which line to mend.
@@ -26,6 +24,7 @@
    its amount on the statement. Each run's "Billed before" is the previous run's "Billed through".
 9. Valid rows dated after a run's last day never change its lines or figures.
 10. A run's table and CSV have the same lines, which add up to its total.
+11. A rent change never alters which days anyone pays for, whatever else happens on its date.
 
 ## Other rules that a user would notice
 
@@ -64,7 +63,9 @@
 - Leaving a unit on a billing day shows no credit, since that period was never charged for it. But
   if that day is billed as a move-out day, the period is charged, and credited from the next day.
 - A move-out day is billed only if the unit is empty at the end of it. If several stays in the unit
-  ended in a move-out that day, it's billed to the one whose move-out row is last in the file.
+  ended in a move-out that day, it's billed to the one whose move-out row is last in the file,
+  passing over any that is part of a rent change.
+- A move-out followed by a transfer back into the unit isn't part of a rent change.
 - A move-out of one unit and a move-in to another on the same day aren't a transfer, so
   `--bill-move-out-day` bills that day for both units.
 - A billed move-out on 9998-12-31 is credited from 9999-01-01, a date that only a statement reaches.

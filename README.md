@@ -90,8 +90,11 @@ so runs with and without it don't join up, and could post a credit twice or miss
   rent, and credited from the next day. Moving in and out on one day costs that day.
 - No unit is paid for twice on one day. So if someone else has the unit at the end of the move-out
   day, they pay for it, and the tenant who left is credited from that day, as without the option.
-  Likewise, the day of a rent change is billed only at the new rent. If two move out of a unit on
-  one day and leave it empty, the later row pays.
+  If several move out of a unit on one day and leave it empty, the last row pays, even if that
+  leaves a one-day stay free.
+- A move-out is part of a rent change if that tenant's next row naming that unit is a move-in on the
+  same date, at any rent. Its day is never billed as a move-out day, and it's passed over in
+  choosing the last row.
 
 ## How it bills
 
@@ -115,6 +118,9 @@ Every statement begins by stating these choices and the input layout.
 - An anchor never changes, even for a tenant who leaves and comes back. To give them a new one, list
   them under another name.
 - A rent is changed by a move-out and a move-in on one day, and is shown as those two moves.
+- With `--bill-move-out-day`, a transfer between equal rents can change a total, even another
+  tenant's. Its own lines still cancel. But it may change which unit is empty at a day's end, and so
+  whether a move-out day is billed.
 
 ## What's proved, and what's tested
 
@@ -127,9 +133,11 @@ Every statement begins by stating these choices and the input layout.
 - On any day, a tenant has just the units that their rows up to that day have entered and not left.
 - No unit is held or paid for twice on one day, whether by one tenant or by two.
 - A tenant pays for each day that they have a unit. The only other days that they pay for are days
-  on which they moved out of it, and only with `--bill-move-out-day`.
-- With that option, someone pays for a unit on each day that it's moved out of. That's whoever has
-  it at the day's end, or else a tenant who moved out. Which of several pays is only tested.
+  on which they moved out of it, other than as part of a rent change, and only with
+  `--bill-move-out-day`.
+- With that option, someone pays for a unit on the day of each such move-out. That's whoever has it
+  at the day's end, or else a tenant who moved out. Which of several pays, at which of their rents,
+  and that a rent change doesn't affect the choice, are only tested.
 
 It's also proved that a row that has been read is refused for these reasons, and no others: it
 changes an anchor, leaves a unit that its tenant isn't in, enters one that they are in, or has them
@@ -156,10 +164,8 @@ that:
 - A transfer gives its day to the new unit and not the old one, and neither adds nor loses a day.
 - A transfer to a unit of the same rent changes no period's total.
 
-The two rules about transfers are proved apart from any billed move-out day. With
-`--bill-move-out-day`, a transfer can change whether a move-out is billed, and so change a total by
-a day's rent. A rent change and then a transfer on one day even bill that day for both units, which
-is a bug. [REVIEWS.md](REVIEWS.md) has examples.
+The two rules about transfers are proved apart from any billed move-out day, which a transfer can
+change (see [Limits](#limits)).
 
 **From bills to runs.** Given a tenant's anchor and stays, it's proved for any run's dates that:
 
@@ -202,4 +208,6 @@ make up the statement, and are run with and without the rows that come after a r
 
 The three-row files, and the generated histories of three tenants, are tried with and without
 `--bill-move-out-day`. The days that the two print are also compared with each other, to check that
-only move-out days are added.
+only move-out days are added. Every day of up to five moves, by two tenants in two units, is compared
+with the model. And a rent change is added at every place in each day of up to four moves, to check
+that everyone still pays for the same days.

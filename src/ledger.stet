@@ -17,7 +17,8 @@ type Ledger {
   tenants: Map<NameKey, Tenant> = Map(),
   // For each unit, who is in it, and the position of that stay among theirs.
   occupants: Map<NameKey, Map<NameKey, Size>> = Map(),
-  // For each unit that has been moved out of today, the last stay to end that way.
+  // For each unit that has been moved out of today, the last stay to end that way. A move-out that
+  // is part of a rent change doesn't count.
   last_out: Map<NameKey, Leaver> = Map(),
 }
 
@@ -112,6 +113,7 @@ pub fn tenants_in(take all_rows: List<Row>, move_out_day: MoveOutDay) -> List<Te
   }
 
   all_rows.sort_by(row => row.date)
+  proof stable_sorts_agree(all_rows, in_order, old all_rows, (a, b) => a.date < b.date)
   days = all_rows.chunks_by(row => row.date)
   proof days_are_in_order(all_rows)
 
@@ -138,8 +140,7 @@ pub fn tenants_in(take all_rows: List<Row>, move_out_day: MoveOutDay) -> List<Te
 
   proof order_does_not_matter(ledger, all_rows, old all_rows)
   proof from_keys_to_tenants(ledger, old all_rows)
-  proof billing_in_any_order(ledger, all_rows, old all_rows, move_out_day)
-  proof what_each_tenant_pays(ledger, old all_rows, move_out_day)
+  proof what_each_tenant_pays(ledger, all_rows, move_out_day)
   ledger.tenants.values()
 }
 
@@ -155,7 +156,7 @@ fn Ledger.play_day(edit self, same_day: [Row], earlier: ProofOnly<[Row]>) {
 
   claim if succeeds { @has_the_past_of(old self, same_day[0].date) }
   claim if succeeds {
-    @lists_leavers(same_day[0].date) and @has_noted(old self, same_day)
+    @lists_leavers(same_day[0].date) and @has_noted(old self, same_day, same_day.size)
   }
 
   claim if fails Mistake { line, .. } {
@@ -163,13 +164,15 @@ fn Ledger.play_day(edit self, same_day: [Row], earlier: ProofOnly<[Row]>) {
   }
 
   spec today = same_day[0].date
+  rent_changes = rent_changes_in(same_day)
   for at, row in same_day {
     invariant @is_sound(today) and @has_played(earlier + same_day[..at])
     invariant @has_the_past_of(old self, today) and @only_adds(old self, same_day[..at])
-    invariant @lists_leavers(today) and @has_noted(old self, same_day[..at])
+    invariant @lists_leavers(today) and @has_noted(old self, same_day, at)
 
     spec before = self
-    @play(row)
+    @play(row, is_rent_change: rent_changes.has(at))
+    proof one_more_row_noted(old self, before, self, same_day, at, rent_changes.has(at))
     proof one_more_row(before, self, earlier + same_day[..at], row)
     prove earlier + same_day[..at + 1] == earlier + same_day[..at] + [row]
   }
@@ -182,6 +185,39 @@ fn Ledger.play_day(edit self, same_day: [Row], earlier: ProofOnly<[Row]>) {
   }
 
   proof checking_arrivals_is_enough(old self, self, same_day, today)
+}
+
+// Returns the positions of the move-outs that are part of a rent change, because the tenant's next
+// row that names the unit is a move-in.
+fn rent_changes_in(same_day: [Row]) -> Set<Int> {
+  claim every at in 0..same_day.size { is_marked_rightly(same_day, at, result.has(at)) }
+
+  var found = Set<Int>()
+  var moving_in = Set<(NameKey, NameKey)>()  // each tenant and unit whose next row is a move-in
+  for at, row in reverse same_day {
+    invariant every position: Int { position >= at or not found.has(position) }
+    invariant every done in at..same_day.size { is_marked_rightly(same_day, done, found.has(done)) }
+    invariant every who: NameKey {
+      every unit: NameKey {
+        moving_in.has((who, unit)) == moves_in_next(same_day[at..], who, unit)
+      }
+    }
+
+    proof one_row_earlier(same_day, at)
+    (tenant, unit) = (key_of(row.tenant), key_of(row.unit))
+    match row.action {
+      :move_in(_, _) => _ = moving_in.add((tenant, unit))
+      :transfer(to_unit, _) => {
+        _ = moving_in.swap_remove((tenant, unit))
+        _ = moving_in.swap_remove((tenant, key_of(to_unit)))
+      }
+      :move_out => if moving_in.swap_remove((tenant, unit)) { _ = found.add(at) }
+    }
+
+    prove is_marked_rightly(same_day, at, found.has(at))
+  }
+
+  found
 }
 
 fn Ledger.end_day(edit self, today: Date, move_out_day: MoveOutDay) {
@@ -230,18 +266,18 @@ fn Ledger.bill_move_outs(edit self, today: Date) {
   }
 }
 
-fn Ledger.play(edit self, row: Row) {
+fn Ledger.play(edit self, row: Row, is_rent_change: Bool) {
   proved require @is_sound(row.date)
   claim if succeeds { @is_sound(row.date) }
   claim if succeeds { @follows(old self, row) }
-  claim if succeeds { @notes(old self, row) }
+  claim if succeeds { @notes(old self, row, is_rent_change) }
   claim succeeds == (old self).permits(row)
   claim if fails Mistake { line, .. } { line == row.line }
 
   match row.action {
     :move_in(rent, anchor) => @move_in(row, rent, anchor)
     :transfer(to_unit, rent) => @transfer(row, to_unit, rent)
-    :move_out => @move_out(row)
+    :move_out => @move_out(row, is_rent_change)
   }
 }
 
@@ -249,7 +285,7 @@ fn Ledger.move_in(edit self, row: Row, rent: Rent, anchor: Anchor?) {
   proved require row.action == :move_in(rent, anchor)
   proved require @lists_open_stays(row.date)
   claim if succeeds { @follows(old self, row) }
-  claim if succeeds { @notes(old self, row) }
+  claim if succeeds { @keeps_leavers(old self, row.date) }
   claim succeeds == (old self).permits(row)
   claim if fails Mistake { line, .. } { line == row.line }
 
@@ -269,7 +305,7 @@ fn Ledger.transfer(edit self, row: Row, to_unit: Str, rent: Rent) {
   proved require row.action == :transfer(to_unit, rent)
   proved require @lists_open_stays(row.date)
   claim if succeeds { @follows(old self, row) }
-  claim if succeeds { @notes(old self, row) }
+  claim if succeeds { @keeps_leavers(old self, row.date) }
   claim succeeds == (old self).permits(row)
   claim if fails Mistake { line, .. } { line == row.line }
 
@@ -284,11 +320,11 @@ fn Ledger.transfer(edit self, row: Row, to_unit: Str, rent: Rent) {
   @occupy(row, to_unit, new_stay)
 }
 
-fn Ledger.move_out(edit self, row: Row) {
+fn Ledger.move_out(edit self, row: Row, is_rent_change: Bool) {
   proved require row.action is :move_out
   proved require @lists_open_stays(row.date)
   claim if succeeds { @follows(old self, row) }
-  claim if succeeds { @notes(old self, row) }
+  claim if succeeds { @notes(old self, row, is_rent_change) }
   claim succeeds == (old self).permits(row)
   claim if fails Mistake { line, .. } { line == row.line }
 
@@ -296,7 +332,10 @@ fn Ledger.move_out(edit self, row: Row) {
   spec before = @tenant_of(row)
   @tenant_of(row).move_out(at, row.date)
   proof counts_after_move(before, @tenant_of(row), at, row)
-  @last_out[key_of(row.unit)] = Leaver { who: key_of(row.tenant), at }
+  if not is_rent_change {
+    @last_out[key_of(row.unit)] = Leaver { who: key_of(row.tenant), at }
+  }
+
   prove @counts_days_of(old self, row)  // Taking these apart keeps the search short.
   prove @records(old self, row)         // Likewise.
 }

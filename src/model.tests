@@ -196,16 +196,16 @@ fn add_move_out_day(edit accounts: List<Account>, entries: [Entry], today: Int) 
     edit account =
       accounts.first_where(each => is_same(each.name, entry.tenant)) else panic("it was posted")
 
-    // The tenant's nth move-out from the unit today ended the nth of these holdings.
+    // Each of the tenant's later move-outs from the unit today ended a later one of these holdings.
     ended = List.filled_by(account.holdings.size, position => position).filter(position => {
       holding = account.holdings[position]
-      is_same(holding.unit, entry.unit) and holding.went == today and holding.went_by == "Move-out"
+      is_same(holding.unit, entry.unit) and holding.went_by == "Move-out"
     })
 
-    nth = entries[..at].count(
+    later = entries[at + 1..].count(
       each => each.day == today and each.kind == :move_out and each.names(entry.tenant, entry.unit)
     )
-    account.holdings[ended[nth]].went = today + 1
+    account.holdings[ended[ended.size - 1 - later]].went = today + 1
   }
 }
 

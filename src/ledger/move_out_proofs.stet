@@ -5,6 +5,35 @@ spec fn Ledger.billed(self, who: NameKey, unit: NameKey, day: Date) -> Int {
   if @tenants.get(who) is some(tenant) { move_outs_billed(tenant, unit, day) } else { 0 }
 }
 
+// Finding the day's rent changes.
+
+// Whether the row at this position, if it's a move-out, is marked just if it's a rent change's.
+spec fn is_marked_rightly(same_day: [Row], at: Int, is_marked: Bool) -> Bool {
+  require 0 <= at < same_day.size
+
+  every who: NameKey {
+    every unit: NameKey {
+      if same_day[at].action is :move_out and is_about(same_day[at], who, unit) {
+        is_marked == moves_in_next(same_day[at + 1..], who, unit)
+      }
+    }
+  }
+}
+
+proof fn one_row_earlier(same_day: [Row], at: Int) {
+  require 0 <= at < same_day.size
+  claim every who: NameKey {
+    every unit: NameKey {
+      moves_in_next(same_day[at..], who, unit)
+        == if is_about(same_day[at], who, unit) {
+          same_day[at].action is :move_in(_, _)
+        } else {
+          moves_in_next(same_day[at + 1..], who, unit)
+        }
+    }
+  }
+}
+
 // Noting the day's move-outs.
 
 // Whether the unit's entry in `last_out`, if any, is a move-out from it that could be billed today.
@@ -30,20 +59,56 @@ spec fn Ledger.has_billed_the_same(self, before: Ledger) -> Bool {
   }
 }
 
-// Whether the row's move-out, if it is one, has been noted, and nothing has been billed.
-spec fn Ledger.notes(self, before: Ledger, row: Row) -> Bool {
-  @has_billed_the_same(before) and every unit: NameKey {
-    @last_out.has(unit) == (before.last_out.has(unit) or moves_out(row, unit, row.date))
-      and (@lists_leaver(unit, row.date) or not before.lists_leaver(unit, row.date))
+// Whether nothing has been billed, and `last_out` is as it was.
+spec fn Ledger.keeps_leavers(self, before: Ledger, today: Date) -> Bool {
+  @has_billed_the_same(before) and identical(@last_out, before.last_out) and every unit: NameKey {
+    @lists_leaver(unit, today) or not before.lists_leaver(unit, today)
   }
 }
 
-spec fn Ledger.has_noted(self, before: Ledger, played: [Row]) -> Bool {
-  @has_billed_the_same(before) and every row in played {
-    every unit: NameKey {
-      if moves_out(row, unit, row.date) { @last_out.has(unit) }
+// Whether the row has been noted if it's a real move-out, and nothing has been billed.
+spec fn Ledger.notes(self, before: Ledger, row: Row, is_rent_change: Bool) -> Bool {
+  @has_billed_the_same(before) and every unit: NameKey {
+    (@lists_leaver(unit, row.date) or not before.lists_leaver(unit, row.date))
+      and if row.action is :move_out and has_key(row.unit, unit) and not is_rent_change {
+        @last_out.get(unit) is some(leaver) and has_key(row.tenant, leaver.who)
+      } else {
+        @last_out.get(unit) == before.last_out.get(unit)
+      }
+  }
+}
+
+// Whether `last_out` has just the units that were given up in the first `done` of the day's rows,
+// each with a tenant who did so.
+spec fn Ledger.has_noted(self, before: Ledger, same_day: [Row], done: Int) -> Bool {
+  require 0 <= done <= same_day.size
+
+  @has_billed_the_same(before) and every unit: NameKey {
+    if @last_out.get(unit) is some(leaver) {
+      any at in 0..done {
+        is_real_move_out(same_day[at], same_day[at + 1..], leaver.who, unit)
+      }
+    } else {
+      every who: NameKey {
+        every at in 0..done {
+          not is_real_move_out(same_day[at], same_day[at + 1..], who, unit)
+        }
+      }
     }
   }
+}
+
+proof fn one_more_row_noted(
+  morning: Ledger,
+  before: Ledger,
+  after: Ledger,
+  same_day: [Row],
+  at: Int,
+  is_rent_change: Bool,
+) {
+  require 0 <= at < same_day.size, is_marked_rightly(same_day, at, is_rent_change)
+  require before.has_noted(morning, same_day, at), after.notes(before, same_day[at], is_rent_change)
+  claim after.has_noted(morning, same_day, at + 1)
 }
 
 // Billing them.
@@ -142,41 +207,100 @@ spec fn Ledger.bills_each_unit_once(self, lease: MoveOutDay) -> Bool {
 }
 
 spec fn Ledger.is_paid_for(self, unit: NameKey, day: Date) -> Bool {
+  opaque
   any who: NameKey { @held(who, unit, day) > 0 or @billed(who, unit, day) > 0 }
 }
 
-spec fn Ledger.misses_no_move_out(self, played: [Row]) -> Bool {
-  every row in played {
+spec fn Ledger.bills_only_real_move_outs(self, played: [Row]) -> Bool {
+  every who: NameKey {
     every unit: NameKey {
-      if moves_out(row, unit, row.date) { @is_paid_for(unit, row.date) }
+      every day: Date {
+        if @billed(who, unit, day) > 0 { gives_up(played, who, unit, day) }
+      }
+    }
+  }
+}
+
+spec fn Ledger.misses_no_move_out(self, played: [Row]) -> Bool {
+  every who: NameKey {
+    every unit: NameKey {
+      every day: Date {
+        if gives_up(played, who, unit, day) { @is_paid_for(unit, day) }
+      }
     }
   }
 }
 
 spec fn Ledger.has_billed(self, played: [Row], lease: MoveOutDay) -> Bool {
-  @bills_each_unit_once(lease) and (lease is :free or @misses_no_move_out(played))
+  @bills_each_unit_once(lease)
+    and @bills_only_real_move_outs(played)
+    and (lease is :free or @misses_no_move_out(played))
 }
 
-// A billed move-out is one of the stay's departures, and each of those comes from a row.
-proof fn a_billed_day_has_a_row(
-  ledger: Ledger,
-  played: [Row],
-  who: NameKey,
-  unit: NameKey,
-  day: Date,
-) {
-  require ledger.has_recorded(who, played)
-  claim if ledger.billed(who, unit, day) > 0 {
-    any row in played { has_key(row.tenant, who) and moves_out(row, unit, day) }
+proof fn rows_on_one_more_day(earlier: [Row], same_day: [Row], today: Date, day: Date) {
+  require every row in earlier { row.date < today }, every row in same_day { row.date == today }
+  claim if day >= today { rows_on(earlier, day).size == 0 }
+  claim identical(
+    rows_on(earlier + same_day, day),
+    if day == today { same_day } else { rows_on(earlier, day) },
+  )
+
+  filter_join(earlier, same_day, row => row.date == day)
+  if day >= today { filter_none(earlier, row => row.date == day) }
+  if day == today {
+    filter_all(same_day, row => row.date == day)
+  } else {
+    filter_none(same_day, row => row.date == day)
+  }
+}
+
+proof fn given_up_on_other_days(earlier: [Row], same_day: [Row], today: Date) {
+  require every row in earlier { row.date < today }, every row in same_day { row.date == today }
+  claim every who: NameKey {
+    every unit: NameKey {
+      every day: Date {
+        gives_up(earlier, who, unit, day)
+            == (day != today and gives_up(earlier + same_day, who, unit, day))
+          and (day < today or not gives_up(earlier, who, unit, day))
+      }
+    }
+  } by {
+    rows_on_one_more_day(earlier, same_day, today, day)
+  }
+}
+
+proof fn given_up_today(morning: Ledger, evening: Ledger, played: [Row], today: Date) {
+  require evening.has_noted(morning, rows_on(played, today), rows_on(played, today).size)
+  claim every unit: NameKey {
+    if evening.last_out.get(unit) is some(leaver) { gives_up(played, leaver.who, unit, today) }
   }
 
-  if ledger.tenants.get(who) is some(tenant)
-      and tenant.stays.find_where(
-        stay => has_key(stay.unit, unit) and stay.pays_to_move_out_on(day)
-      ) is some(at)
-      and tenant.stays[at].departure is some(left) {
-    prove ledger.ended(who, unit, left) > 0
+  claim every who: NameKey {
+    every unit: NameKey {
+      if gives_up(played, who, unit, today) { evening.last_out.has(unit) }
+    }
   }
+}
+
+proof fn paid_for_today(evening: Ledger, night: Ledger, unit: NameKey, today: Date) {
+  require evening.is_sound(today), night.has_billed_leavers(evening, today, :billable)
+  require every who: NameKey { night.has_same_counts(evening, who) }
+  claim if evening.last_out.has(unit) { night.is_paid_for(unit, today) }
+
+  if evening.last_out.get(unit) is some(leaver) {
+    prove every who: NameKey { night.held(who, unit, today) == evening.listed(who, unit) }
+    prove evening.billed(leaver.who, unit, today) >= 0
+    prove if evening.is_last_out(leaver.who, unit) { night.billed(leaver.who, unit, today) > 0 }
+  }
+}
+
+proof fn still_paid_for(morning: Ledger, night: Ledger, unit: NameKey, day: Date) {
+  require every who: NameKey {
+    night.held(who, unit, day) == morning.held(who, unit, day)
+      and night.billed(who, unit, day) == morning.billed(who, unit, day)
+  }
+
+  claim night.is_paid_for(unit, day) == morning.is_paid_for(unit, day)
 }
 
 proof fn one_more_day_billed(
@@ -189,9 +313,9 @@ proof fn one_more_day_billed(
 ) {
   require same_day.size > 0, every row in same_day { row.date == same_day[0].date }
   require every row in earlier { row.date < same_day[0].date }
-  require morning.has_stays_from(earlier), morning.has_billed(earlier, lease)
+  require morning.has_billed(earlier, lease)
   require evening.is_sound(same_day[0].date), evening.has_the_past_of(morning, same_day[0].date)
-  require evening.has_noted(morning, same_day)
+  require evening.has_noted(morning, same_day, same_day.size)
   require night.has_same_moves(evening), night.has_billed_leavers(evening, same_day[0].date, lease)
   claim night.has_billed(earlier + same_day, lease)
 
@@ -200,27 +324,40 @@ proof fn one_more_day_billed(
     same_counts_for(evening, night, who)
   }
 
+  rows_on_one_more_day(earlier, same_day, today, today)
+  given_up_on_other_days(earlier, same_day, today)
+  given_up_today(morning, evening, earlier + same_day, today)
   prove every who: NameKey {
     every unit: NameKey {
       every day: Date {
         if day >= today { morning.billed(who, unit, day) == 0 }
       }
     }
-  } by {
-    a_billed_day_has_a_row(morning, earlier, who, unit, day)
   }
 
   prove night.bills_each_unit_once(lease)
+  prove night.bills_only_real_move_outs(earlier + same_day)
+  prove every unit: NameKey {
+    if lease is :billable and evening.last_out.has(unit) { night.is_paid_for(unit, today) }
+  } by {
+    paid_for_today(evening, night, unit, today)
+  }
+
+  prove every unit: NameKey {
+    every day: Date {
+      if day < today {
+        night.is_paid_for(unit, day) == morning.is_paid_for(unit, day)
+      }
+    }
+  } by {
+    still_paid_for(morning, night, unit, day)
+  }
+
   prove lease is :free or night.misses_no_move_out(earlier)
-  prove lease is :free or night.misses_no_move_out(same_day)
+  prove lease is :free or night.misses_no_move_out(earlier + same_day)
 }
 
 // At the end of the file.
-
-proof fn billing_in_any_order(ledger: Ledger, sorted: [Row], given: [Row], lease: MoveOutDay) {
-  require is_permutation(sorted, given), ledger.has_billed(sorted, lease)
-  claim ledger.has_billed(given, lease)
-}
 
 proof fn paid_is_held_or_billed(tenant: Tenant) {
   claim every unit: NameKey {
@@ -249,14 +386,16 @@ proof fn what_each_tenant_pays(ledger: Ledger, played: [Row], lease: MoveOutDay)
     }
   }
 
-  claim every row in played {
+  claim every who: NameKey {
     every unit: NameKey {
-      if lease is :billable and moves_out(row, unit, row.date) {
-        any tenant in everyone { times_paid(tenant, unit, row.date) > 0 }
+      every day: Date {
+        if lease is :billable and gives_up(played, who, unit, day) {
+          any tenant in everyone { times_paid(tenant, unit, day) > 0 }
+        }
       }
     }
   } by {
-    someone_pays(ledger, unit, row.date)
+    someone_pays(ledger, unit, day)
   }
 
   prove every who, tenant in ledger.tenants {
@@ -274,19 +413,10 @@ proof fn only_move_outs_are_extra(
   lease: MoveOutDay,
 ) {
   require ledger.tenants.get(who) == tenant
-  require ledger.has_recorded(who, played), ledger.bills_each_unit_once(lease)
+  require ledger.bills_only_real_move_outs(played), ledger.bills_each_unit_once(lease)
   claim pays_only_for(tenant, who, played, lease)
 
   paid_is_held_or_billed(tenant)
-  prove every unit: NameKey {
-    every day: Date {
-      if ledger.billed(who, unit, day) > 0 {
-        any row in played { has_key(row.tenant, who) and moves_out(row, unit, day) }
-      }
-    }
-  } by {
-    a_billed_day_has_a_row(ledger, played, who, unit, day)
-  }
 }
 
 proof fn someone_pays(ledger: Ledger, unit: NameKey, day: Date) {

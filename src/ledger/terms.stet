@@ -37,16 +37,13 @@ spec fn times_paid(tenant: Tenant, unit: NameKey, day: Date) -> Int {
   tenant.stays.count(stay => has_key(stay.unit, unit) and stay.pays_for(day))
 }
 
-spec fn moves_out(row: Row, unit: NameKey, day: Date) -> Bool {
-  row.action is :move_out and has_key(row.unit, unit) and row.date == day
-}
-
 spec fn is_about(row: Row, who: NameKey, unit: NameKey) -> Bool {
   has_key(row.tenant, who) and (enters(row, unit) or leaves(row, unit))
 }
 
 // Whether the first of these rows to name the tenant and the unit is a move-in.
 spec fn moves_in_next(later: [Row], who: NameKey, unit: NameKey) -> Bool {
+  opaque
   any at in 0..later.size {
     is_about(later[at], who, unit)
       and later[at].action is :move_in(_, _)
@@ -62,6 +59,7 @@ spec fn is_real_move_out(row: Row, later: [Row], who: NameKey, unit: NameKey) ->
 
 // Whether the tenant moves out of the unit that day, other than as part of a rent change.
 spec fn gives_up(in_order: [Row], who: NameKey, unit: NameKey, day: Date) -> Bool {
+  opaque
   same_day = rows_on(in_order, day)
   any at in 0..same_day.size {
     is_real_move_out(same_day[at], same_day[at + 1..], who, unit)
