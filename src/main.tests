@@ -161,7 +161,8 @@ fn body_of(ran: CommandResult) -> List<Text> {
   expect ran.exit_code == 0 and ran.stderr == ""
   lines = ran.stdout.lines().map(line => line.words().list().join(" "))
   last_choice = lines.find_where(line => line.starts_with("Move-outs:")) else panic("no choices")
-  copy lines[last_choice + 2..]
+  gap = lines[last_choice..].find_where(line => line.is_empty()) else panic("only choices")
+  copy lines[last_choice + gap + 1..]
 }
 
 // From before a history's first period until after its last row.
@@ -543,7 +544,8 @@ test "rows dated after a run's last day change nothing that it prints" (
 fn billable_page(first_line: Str, body: Str) -> Text {
   page(first_line, body).replace(
     "Move-outs: The move-out day is not billable. The move-in day is.",
-    "Move-outs: The move-out day is billable. So is the move-in day.",
+    "Move-outs: The move-out day is billable. So is the move-in day. But a move-out day is free if\n"
+      + "           another stay pays for the unit that day, or if the move-out is part of a rent change.",
   )
 }
 
@@ -815,6 +817,32 @@ test "a rent change is passed over in choosing the last row to move out" with sc
     options = "--bill-move-out-day --from 2027-04-02 --through 2027-04-30 --csv"
     ran = run_command("- {options}", input: input)
     expect ran.exit_code == 0 and ran.stdout == "{csv_header}\n{csv_rows}\n"
+  })
+}
+
+test "a tenant whose move-out day is free is told why it can be" with scenarios {
+  input = header + """
+    2027-01-01,Ann,move-in,A1,,310.00,
+    2027-01-10,Ann,move-out,A1,,,
+    2027-01-10,Bo,move-in,A1,,310.00,
+    """
+  body = """
+    Ann, anchor day 1
+    Period                    Item             Unit  From         Days    Rent   Amount
+    2027-01-01 to 2027-01-31  Move-in charge   A1    2027-01-01  31/31  310.00   310.00
+                              Move-out credit  A1    2027-01-10  22/31  310.00  -220.00
+                              Period total                                        90.00
+    Tenant total                                                                  90.00
+
+    Total for Ann: 90.00
+    """
+  with_tool(() => {
+    expect run_command("- --bill-move-out-day --tenant Ann", input: input) == CommandResult {
+      stdout: billable_page(
+        "Rent for the billing periods that begin on or before 2027-01-10",
+        body,
+      ),
+    }
   })
 }
 
