@@ -900,3 +900,40 @@ test "the option only adds move-out days, and each unit that's moved out of is p
     }
   })
 }
+
+// The words of the choice about move-outs, with single spaces.
+fn stated_choice(printed: Str) -> Text {
+  (_, some(rest)) = printed.cut_text("\nMove-outs:") else panic("no choices")
+  rest.cut_text("\n\n").0.words().list().join(" ")
+}
+
+test "the stated choice accounts for each move-out day, billed or free" (year: Year, steps: Steps)
+    with scenarios {
+  (days, entries) = (model.days_around(year), histories.entries_for(steps))
+  if entries.is_empty() { return }
+  input = model.file_of(days, entries)
+  move_out_day = each(MoveOutDay.all)
+  with_tool(() => {
+    start = command_for(move_out_day)
+    run = "{start} --from {days[0].text} --through {days[0].text}"
+    choice = stated_choice(run_command(start, input: input).stdout)
+    expect stated_choice(run_command(run, input: input).stdout) == choice
+    expect stated_choice(run_command("{run} --csv", input: input).stderr) == choice
+
+    (held, paid) = (days_paid(days, input, :free), days_paid(days, input, move_out_day))
+    for at, entry in entries {
+      if entry.kind != :move_out { continue }
+      key = (entry.tenant.lower_ascii(), entry.unit.lower_ascii(), entry.day)
+      if paid.has(key) and not held.has(key) {
+        expect choice.starts_with("The move-out day is billable.")
+      } else if not choice.starts_with("The move-out day is not billable.") {
+        if model.is_real_move_out(entries, at) {
+          expect paid.any((other, _) => other.1 == key.1 and other.2 == key.2)
+          expect choice.contains("free if another stay pays for the unit that day")
+        } else {
+          expect choice.contains("if the move-out is part of a rent change")
+        }
+      }
+    }
+  })
+}
