@@ -17,13 +17,19 @@ const fixed_choices = """
   Transfers: The day of a transfer is charged to the new unit only.
   """
 
+const free_move_outs = "Move-outs: The move-out day is not billable. The move-in day is."
+const billable_move_outs = """
+  Move-outs: The move-out day is billable. So is the move-in day. But a move-out day is free if
+             another stay pays for the unit that day, or if the move-out is part of a rent change.
+  """
+
 fn choices(move_out_day: MoveOutDay) -> Text {
   move_outs = match move_out_day {
-    :free => "The move-out day is not billable. The move-in day is."
-    :billable => "The move-out day is billable. So is the move-in day."
+    :free => free_move_outs
+    :billable => billable_move_outs
   }
 
-  "{fixed_choices}\nMove-outs: {move_outs}"
+  "{fixed_choices}\n{move_outs}"
 }
 
 const headings: List<Text> = ["Period", "Item", "Unit", "From", "Days", "Rent", "Amount"]
