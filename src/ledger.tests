@@ -64,6 +64,14 @@ test "an accent counts, but not its case or how it was typed" {
     == "3: Eva isn't in unit Ä1 on 2024-02-10"
 }
 
+test "a Turkish name in capitals is the same name" {
+  expect played([
+    "2024-01-01,Ali Yılmaz,move-in,A1,,100,",
+    "2024-01-20,ALI YILMAZ,move-in,B1,,100,",
+  ]) == "Ali Yılmaz (1) A1 2024-01-01.., B1 2024-01-20.."
+  expect_one_name("İpek", "ipek")
+}
+
 test "a unit that was pasted with a zero-width space isn't let twice" {
   expect played([ann_moves_in, "2024-02-10,Bo,move-in,A1\u{200b},,100,"])
     == "3: unit A1\u{200b} is still rented to Ann on 2024-02-10"

@@ -364,6 +364,53 @@ test "--tenant limits a statement, which still goes to the file's latest date" w
   })
 }
 
+test "i, I, ı and İ are one letter in a tenant, a unit and --tenant, but í is another"
+    with scenarios {
+  input = header + """
+    2027-04-01,İpek Işık,move-in,Kapı 1,,300,
+    2027-04-01,Ípek Işık,move-in,B1,,60,
+    2027-04-21,ipek ışık,move-out,KAPI 1,,,
+    """
+  body = """
+    İpek Işık, anchor day 1
+    Period                    Item             Unit    From         Days    Rent   Amount
+    2027-04-01 to 2027-04-30  Move-in charge   Kapı 1  2027-04-01  30/30  300.00   300.00
+                              Move-out credit  Kapı 1  2027-04-21  10/30  300.00  -100.00
+                              Period total                                         200.00
+    Tenant total                                                                   200.00
+
+    Total for İpek Işık: 200.00
+    """
+  with_tool(() => {
+    expect run_command("- --tenant 'IPEK IŞIK'", input: input) == CommandResult {
+      stdout: page("Rent for the billing periods that begin on or before 2027-04-21", body),
+    }
+  })
+}
+
+test "a name in capitals is billed on the account that it already has" with scenarios {
+  (name, spelling) = each(("Ali Yılmaz", "ALI YILMAZ"), ("Jan Weiß", "Jan Weiss"))
+  input = header + """
+    2024-01-01,{name},move-in,A1,,100,
+    2024-01-20,{spelling},move-in,B1,,100,
+    """
+  body = """
+    {name}, anchor day 1
+    Period                    Item            Unit  From         Days    Rent  Amount
+    2024-01-01 to 2024-01-31  Move-in charge  A1    2024-01-01  31/31  100.00  100.00
+                              Move-in charge  B1    2024-01-20  12/31  100.00   38.71
+                              Period total                                     138.71
+    Tenant total                                                               138.71
+
+    Total for all tenants: 138.71
+    """
+  with_tool(() => {
+    expect run_command("-", input: input) == CommandResult {
+      stdout: page("Rent for the billing periods that begin on or before 2024-01-20", body),
+    }
+  })
+}
+
 test "--tenant limits a run and all three of its figures" with scenarios {
   body = """
     Billed before 2024-04-02: 110.95
