@@ -25,6 +25,7 @@ None.
 9. Valid rows dated after a run's last day never change its lines or figures.
 10. A run's table and CSV have the same lines, which add up to its total.
 11. A rent change never alters which days anyone pays for, whatever else happens on its date.
+12. Names that differ only in case are one name.
 
 ## Other rules that a user would notice
 
@@ -36,6 +37,7 @@ None.
 - Names of tenants, units, events and columns ignore case and surrounding spaces. Two tenants with
   the same name are one tenant, so the clerk has to tell them apart, as by an account number.
   Accents count, so Eva and Éva are two tenants.
+- In an event or a column's name, ı and İ don't count as i, so MOVE-İN is refused.
 - A tenant's or unit's name also ignores invisible characters, such as a zero-width space, and the
   kind and number of spaces between its words. A cell that has nothing else is blank.
 - Dates are YYYY-MM-DD, in the years 0001 to 9998, so that every period has dates at both ends.

@@ -113,6 +113,9 @@ Every statement begins by stating these choices and the input layout.
   2204 typed for 2024. The statement's first line gives the date.
 - Names that are nearly the same are different names, with no warning. A move-in as O’Neil for
   O'Neil opens a second account, and one to A01 for A1 can let the unit twice.
+- Names ignore case, and the file can't say which language one is in. So i, I, ı and İ are one
+  letter in tenants, units and `--tenant`, though í is another. Yılmaz and Yilmaz are one name, as
+  are Weiß and Weiss. Two such tenants need an account number to tell them apart.
 - A file needn't end with a line break. So one that was cut short in its last cell is billed as it
   stands, as with anchor 3 for 31.
 - An anchor never changes, even for a tenant who leaves and comes back. To give them a new one, list
@@ -199,8 +202,8 @@ compiler couldn't prove safe are checked at run time.
 with it for every three rows of a business with two tenants, two units and two dates. The command's
 tables, totals and refusals are compared with it on generated histories of three tenants, with units
 that change hands, rows out of order, and a slip in each row in turn. Names are tried with every
-invisible character and kind of space that they may hold, and notes with stray quotes in every
-column.
+invisible character and kind of space that they may hold, and with every letter in each of its
+cases. Notes are tried with stray quotes in every column.
 
 Runs are compared with the model too, as tables and as CSV, for everyone and for each tenant. Apart
 from the model, generated histories are cut into back-to-back runs whose lines and figures have to
