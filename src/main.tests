@@ -45,6 +45,13 @@ test "a mistake anywhere in the file means no bills" with scenarios {
   })
 }
 
+test "a rent of 1,025 in a row that lacks its last comma is refused" with scenarios {
+  with_tool(() => {
+    expect run_command("-", input: "{header}2024-01-10,Ann,move-in,A1,,1,025\n")
+      == refusal(1, `line 2: anchor "025" isn't one or two digits`)
+  })
+}
+
 test "a header with no rows is blamed, even below empty rows" with scenarios {
   with_tool(() => {
     expect run_command("-", input: "\n,,\n{header}")
