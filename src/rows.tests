@@ -95,6 +95,30 @@ test "an anchor is a day of the month" {
     == "2: anchor \"{anchor}\" isn't a day of the month from 1 to 31"
 }
 
+test "an anchor is accepted just if it's a day of the month in one or two digits" {
+  (number, width) = (each(0..40), each(1..6))
+  anchor = number.zero_pad(width)
+  row = "2024-01-31,Ann,move-in,A1,,100,{anchor}"
+  if 1 <= number <= 31 and width <= 2 {
+    expect read(header + row)[0].action == :move_in(100, number)
+  } else {
+    expect about_row(row).starts_with("2: anchor \"{anchor}\" isn't ")
+  }
+}
+
+test "a rent with a comma for its thousands is refused, however many commas its row lacks" {
+  start = each("2024-01-31,Ann,move-in,A1,,", "2024-01-31,Ann,transfer,A1,B2,")
+  columns = header.trim() + each("", ",note", ",note,note")
+  (thousands, cents) = (each(1, 12, 999, 1001), each("", ".00", ".5"))
+  for rest in 0..1000 {
+    rent = "{(thousands * 1000 + rest).with_commas()}{cents}"
+    for ending in ["", ",", ",,", ",5"] {
+      row = "{start}{rent}{ending}"
+      expect (row, complaint("{columns}\n{row}\n").starts_with("2: ")) == (row, true)
+    }
+  }
+}
+
 test "a row has the cells that its event needs, and no others" {
   expect about_row("2024-01-31, ,move-in,A1,,100,") == "2: tenant can't be blank"
   expect about_row("2024-01-31,Ann,move-in,,,100,") == "2: unit can't be blank"
