@@ -26,6 +26,7 @@ None.
 10. A run's table and CSV have the same lines, which add up to its total.
 11. A rent change never alters which days anyone pays for, whatever else happens on its date.
 12. Names that differ only in case are one name.
+13. A rent typed with a comma for its thousands is never billed as a rent and an anchor.
 
 ## Other rules that a user would notice
 

@@ -26,7 +26,7 @@ The file is CSV, with one row for each event:
 
 | event | unit | to_unit | rent | anchor |
 |-|-|-|-|-|
-| `move-in` | the unit taken | blank | its monthly rent | 1 to 31, or blank for the day of the tenant's first move-in |
+| `move-in` | the unit taken | blank | its monthly rent | 1 to 31 in one or two digits, or blank for the day of the tenant's first move-in |
 | `transfer` | the unit left | the unit taken | the new unit's monthly rent | blank |
 | `move-out` | the unit left | blank | blank | blank |
 
@@ -118,6 +118,10 @@ Every statement begins by stating these choices and the input layout.
   are Weiß and Weiss. Two such tenants need an account number to tell them apart.
 - A file needn't end with a line break. So one that was cut short in its last cell is billed as it
   stands, as with anchor 3 for 31.
+- A rent has no commas. `1,025` is refused even if its row lacks its last comma, since 025 isn't an
+  anchor. But `99,25` there can't be told from a rent and an anchor, and is billed as 99.00 on
+  anchor 25. And if the column after `rent` is one that's ignored, `1,025` in such a row is taken
+  for a rent of 1.00 and a note.
 - An anchor never changes, even for a tenant who leaves and comes back. To give them a new one, list
   them under another name.
 - A rent is changed by a move-out and a move-in on one day, and is shown as those two moves.
@@ -203,7 +207,8 @@ with it for every three rows of a business with two tenants, two units and two d
 tables, totals and refusals are compared with it on generated histories of three tenants, with units
 that change hands, rows out of order, and a slip in each row in turn. Names are tried with every
 invisible character and kind of space that they may hold, and with every letter in each of its
-cases. Notes are tried with stray quotes in every column.
+cases. Notes are tried with stray quotes in every column, and rents with every three digits after a
+comma.
 
 Runs are compared with the model too, as tables and as CSV, for everyone and for each tenant. Apart
 from the model, generated histories are cut into back-to-back runs whose lines and figures have to

@@ -397,9 +397,10 @@ test "i, I, ı and İ are one letter in a tenant, a unit and --tenant, but í is
 
 test "a name in capitals is billed on the account that it already has" with scenarios {
   (name, spelling) = each(("Ali Yılmaz", "ALI YILMAZ"), ("Jan Weiß", "Jan Weiss"))
+  anchors = each(("", ""), ("01", "1"))
   input = header + """
-    2024-01-01,{name},move-in,A1,,100,
-    2024-01-20,{spelling},move-in,B1,,100,
+    2024-01-01,{name},move-in,A1,,100,{anchors.0}
+    2024-01-20,{spelling},move-in,B1,,100,{anchors.1}
     """
   body = """
     {name}, anchor day 1

@@ -160,7 +160,12 @@ fn read_rent(cells: Cells) -> Rent {
 fn read_anchor(cells: Cells) -> Anchor? {
   text = cell(cells, :anchor)
   if text.is_empty() { return none }
-  if is_digits(text) and text.to_int() is some(day) and 1 <= day <= 31 { return day }
+  if is_digits(text) and text.to_int() is some(day) and 1 <= day <= 31 {
+    // A rent typed as 1,025, in a row that lacks its last comma, leaves 025 in this cell.
+    if text.size > 2 { fail misfit(cells, :anchor, "one or two digits") }
+    return day
+  }
+
   fail misfit(cells, :anchor, "a day of the month from 1 to 31")
 }
 
