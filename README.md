@@ -122,6 +122,9 @@ Every statement begins by stating these choices and the input layout.
   anchor. But `99,25` there can't be told from a rent and an anchor, and is billed as 99.00 on
   anchor 25. And if the column after `rent` is one that's ignored, `1,025` in such a row is taken
   for a rent of 1.00 and a note.
+- Two stray quotes in a column of notes can hide a row that has a slip of its own, such as a
+  move-out dated 1/10/2024, and the tenant goes on being billed. That can't be told from a note of
+  several lines.
 - An anchor never changes, even for a tenant who leaves and comes back. To give them a new one, list
   them under another name.
 - A rent is changed by a move-out and a move-in on one day, and is shown as those two moves.
