@@ -8,6 +8,9 @@ import unicode
 // accent was typed, or in the kind and number of spaces around their words. The file can't say
 // which language a name is in, and Turkish pairs i with İ and ı with I, so all four are one letter.
 pub fn key(name: Str) -> Text {
+  // Each row needs several keys, and most names need nothing more than this.
+  if name.is_ascii() { return unicode.words(name).join(" ").lower_ascii() }
+
   visible = unicode.split_where(name, char => unicode.is_default_ignorable(char)).join("")
   folded = unicode.name_key(unicode.words(visible).join(" "))
   if not folded.contains("ı") and not folded.contains(dot_above) { return folded }

@@ -70,3 +70,11 @@ test "an accent counts on an i, and a dot counts on any other letter" {
   ]
   expect Set.of(spellings.map(spelling => key(spelling))).size == spellings.size
 }
+
+test "an ASCII name has the same key as it does with an invisible character in it" {
+  for code in 0..128 {
+    char = Char(u8(code))
+    name = "{char}A{char}{char}b {char}"
+    expect key(name) == key("{name}\u{200b}")
+  }
+}
