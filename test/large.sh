@@ -46,6 +46,17 @@ expect_total 60026512.52
 "$PROGRAM" in --bill-move-out-day --from 2025-01-01 --through 2025-02-01 --csv > out 2> err
 expect_figures err '59994000.00 32512.52 60026512.52'
 
+# One tenant has a rent change and a transfer for each of 20,000 units, all on one day.
+awk -v header="$header" 'BEGIN {
+  print header
+  for (n = 0; n < 20000; n++) printf "2024-01-01,Ann,move-in,a%d,,31,\n", n
+  for (n = 0; n < 20000; n++) printf "2024-01-10,Ann,move-out,a%d,,,\n", n
+  for (n = 0; n < 20000; n++) printf "2024-01-10,Ann,move-in,a%d,,62,\n", n
+  for (n = 0; n < 20000; n++) printf "2024-01-10,Ann,transfer,a%d,b%d,62,\n", n, n
+}' > in
+"$PROGRAM" in --bill-move-out-day > out
+expect_total 1060000.00
+
 # 9,998 years are 119,976 periods.
 printf '%s\n0001-01-31,Ann,move-in,A1,,1.00,\n' "$header" > in
 "$PROGRAM" in --through 9998-12-31 > out
