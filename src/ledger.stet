@@ -332,10 +332,8 @@ fn Ledger.move_out(edit self, row: Row, is_rent_change: Bool) {
   spec before = @tenant_of(row)
   @tenant_of(row).move_out(at, row.date)
   proof counts_after_move(before, @tenant_of(row), at, row)
-  if not is_rent_change {
-    @last_out[key_of(row.unit)] = Leaver { who: key_of(row.tenant), at }
-  }
-
+  (unit, leaver) = (key_of(row.unit), Leaver { who: key_of(row.tenant), at })
+  if not is_rent_change { @last_out[unit] = leaver }
   prove @counts_days_of(old self, row)  // Taking these apart keeps the search short.
   prove @records(old self, row)         // Likewise.
 }
