@@ -178,11 +178,7 @@ fn Ledger.play_day(edit self, same_day: [Row], earlier: ProofOnly<[Row]>) {
   }
 
   // This waits for the day's end, so that tenants can swap units or hand one over in any order.
-  for at, row in reverse same_day {
-    invariant every checked in same_day[at..] { @is_alone_after(checked) }
-
-    @refuse_shared_unit(row)
-  }
+  for row in reverse same_day { @refuse_shared_unit(row) }
 
   proof checking_arrivals_is_enough(old self, self, same_day, today)
 }
@@ -213,8 +209,6 @@ fn rent_changes_in(same_day: [Row]) -> Set<Int> {
       }
       :move_out => if moving_in.swap_remove((tenant, unit)) { _ = found.add(at) }
     }
-
-    prove is_marked_rightly(same_day, at, found.has(at))
   }
 
   found

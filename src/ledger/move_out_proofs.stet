@@ -244,14 +244,6 @@ proof fn rows_on_one_more_day(earlier: [Row], same_day: [Row], today: Date, day:
     rows_on(earlier + same_day, day),
     if day == today { same_day } else { rows_on(earlier, day) },
   )
-
-  filter_join(earlier, same_day, row => row.date == day)
-  if day >= today { filter_none(earlier, row => row.date == day) }
-  if day == today {
-    filter_all(same_day, row => row.date == day)
-  } else {
-    filter_none(same_day, row => row.date == day)
-  }
 }
 
 proof fn given_up_on_other_days(earlier: [Row], same_day: [Row], today: Date) {
@@ -289,7 +281,6 @@ proof fn paid_for_today(evening: Ledger, night: Ledger, unit: NameKey, today: Da
 
   if evening.last_out.get(unit) is some(leaver) {
     prove every who: NameKey { night.held(who, unit, today) == evening.listed(who, unit) }
-    prove evening.billed(leaver.who, unit, today) >= 0
     prove if evening.is_last_out(leaver.who, unit) { night.billed(leaver.who, unit, today) > 0 }
   }
 }
