@@ -219,6 +219,6 @@ make up the statement, and are run with and without the rows that come after a r
 
 The three-row files, and the generated histories of three tenants, are tried with and without
 `--bill-move-out-day`. The days that the two print are also compared with each other, to check that
-only move-out days are added. Every day of up to five moves, by two tenants in two units, is compared
-with the model. And a rent change is added at every place in each day of up to four moves, to check
-that everyone still pays for the same days.
+only move-out days are added. Every day of up to five moves, by two tenants in two units, is
+compared with the model. And a rent change is added at every place in each day of up to four moves,
+to check that everyone still pays for the same days.
