@@ -4,7 +4,7 @@ import time { Date }
 import unicode
 import ./calendar { Anchor, BillableDate }
 import ./names { looks_blank }
-import ./stays { Money, Rent }
+import ./stays { Event, Money, Rent }
 
 pub type Column = date | tenant | event | unit | to_unit | rent | anchor
 
@@ -42,13 +42,13 @@ fn read_csv(text: Str) -> List<Row> {
   var reader = csv.reader(text, ',')
   _ = next_filled_row(edit reader)  // An empty file is refused as a header with no columns.
   header_line = reader.line
-  names = reader.row.map(name => unicode.trim(name).lower_ascii())
-  positions = Column.all.map(column => position_of(column, names, header_line))
+  headings = reader.row.map(heading => unicode.trim(heading).lower_ascii())
+  positions = Column.all.map(column => position_of(column, headings, header_line))
 
   var rows = List<Row>()
   while next_filled_row(edit reader) {
     cells = Cells { line: reader.line, texts: reader.row, positions }
-    if cells.texts.size != names.size {
+    if cells.texts.size != headings.size {
       fail mistake(cells, "a row has a different number of cells than the header")
     }
 
@@ -99,16 +99,16 @@ fn hides_a_row(text: Str) -> Bool {
   pieces = text.split_in(ascii_set(",\n")).map(piece => unicode.trim(piece).lower_ascii())
   pieces.size > Column.all.size
     and pieces.any(piece => Date.parse(piece) is not none)
-    and pieces.any(piece => piece[..] is "move-in" | "transfer" | "move-out")
+    and pieces.any(piece => event_named(piece) is not none)
 }
 
 // Even a column that may be blank is required, or a misspelled `anchor` would go unnoticed.
-fn position_of(column: Column, names: [Text], line: Int) -> Int {
-  if names.count(name => name == column.name) > 1 {
+fn position_of(column: Column, headings: [Text], line: Int) -> Int {
+  if headings.count(heading => heading == column.name) > 1 {
     fail Mistake { line, message: "two columns have the same name" }
   }
 
-  names.find_where(name => name == column.name)
+  headings.find_where(heading => heading == column.name)
     else fail Mistake { line, message: "the header has no \"{column.name}\" column" }
 }
 
@@ -120,21 +120,34 @@ fn read_row(cells: Cells) -> Row {
 }
 
 fn read_action(cells: Cells) -> Action {
-  match required(cells, :event).lower_ascii() {
-    "move-in" => {
-      expect_blank(cells, [:to_unit], "move-in")
+  event = read_event(cells)
+  match event {
+    :move_in => {
+      expect_blank(cells, [:to_unit], event)
       :move_in(read_rent(cells), read_anchor(cells))
     }
-    "transfer" => {
-      expect_blank(cells, [:anchor], "transfer")
+    :transfer => {
+      expect_blank(cells, [:anchor], event)
       :transfer(required(cells, :to_unit), read_rent(cells))
     }
-    "move-out" => {
-      expect_blank(cells, [:to_unit, :rent, :anchor], "move-out")
+    :move_out => {
+      expect_blank(cells, [:to_unit, :rent, :anchor], event)
       :move_out
     }
-    else => fail misfit(cells, :event, "move-in, transfer or move-out")
   }
+}
+
+fn read_event(cells: Cells) -> Event {
+  event_named(required(cells, :event).lower_ascii()) else fail misfit(cells, :event, event_words())
+}
+
+fn event_named(word: Str) -> Event? { Event.all.first_where(event => event.word == word) }
+
+// All the events' words, listed as in "a, b or c".
+fn event_words() -> Text {
+  words = Event.all.map(event => event.word)
+  last = words.size - 1
+  "{words[..last].join(", ")} or {words[last]}"
 }
 
 fn read_date(cells: Cells) -> BillableDate {
@@ -160,13 +173,15 @@ fn read_rent(cells: Cells) -> Rent {
 fn read_anchor(cells: Cells) -> Anchor? {
   text = cell(cells, :anchor)
   if text.is_empty() { return none }
-  if is_digits(text) and text.to_int() is some(day) and 1 <= day <= 31 {
-    // A rent typed as 1,025, in a row that lacks its last comma, leaves 025 in this cell.
-    if text.size > 2 { fail misfit(cells, :anchor, "one or two digits") }
-    return day
-  }
+  day = day_of_month(text) else fail misfit(cells, :anchor, "a day of the month from 1 to 31")
 
-  fail misfit(cells, :anchor, "a day of the month from 1 to 31")
+  // A rent typed as 1,025, in a row that lacks its last comma, leaves 025 in this cell.
+  if text.size > 2 { fail misfit(cells, :anchor, "one or two digits") }
+  day
+}
+
+fn day_of_month(text: Str) -> Anchor? {
+  if is_digits(text) { Anchor.of(try text.to_int()) } else { none }
 }
 
 fn is_digits(text: Str) -> Bool {
@@ -190,10 +205,10 @@ fn required(cells: Cells, column: Column) -> Text {
   text
 }
 
-fn expect_blank(cells: Cells, columns: [Column], event: Str) {
+fn expect_blank(cells: Cells, columns: [Column], event: Event) {
   for column in columns {
     if not cell(cells, column).is_empty() {
-      fail mistake(cells, "{column.name} has to be blank for a {event}")
+      fail mistake(cells, "{column.name} has to be blank for a {event.word}")
     }
   }
 }

@@ -35,8 +35,8 @@ test "each kind of row is read" {
 }
 
 test "a spreadsheet's export is read" {
-  names = "\u{feff}Tenant, Date ,Note,Event,Unit,To_Unit,Rent,Anchor\r\n"
-  expect read("{names},,,,,,,\r\n\r\n\"Lee, Ann\", 2024-01-31 ,\"a\nb\",Move-Out, A1 ,,,\r\n")
+  headings = "\u{feff}Tenant, Date ,Note,Event,Unit,To_Unit,Rent,Anchor\r\n"
+  expect read("{headings},,,,,,,\r\n\r\n\"Lee, Ann\", 2024-01-31 ,\"a\nb\",Move-Out, A1 ,,,\r\n")
     == [Row { line: 4, date: day("2024-01-31"), tenant: "Lee, Ann", unit: "A1", action: :move_out }]
 }
 
@@ -233,12 +233,12 @@ test "a note of several lines is ignored, even if it speaks of dates and events"
 }
 
 test "the columns may be in any order" {
-  var names = header.trim().split(',').list()
+  var headings = header.trim().split(',').list()
   var cells =
     each("2024-01-31,Ann,move-in,A1,,100,5", "2024-02-10,Ann,transfer,A1,B2,90,").split(',').list()
   expected = read("{header}{cells.join(",")}")
   (left, right) = (each(0..7), each(0..7))
-  names.swap(left, right)
+  headings.swap(left, right)
   cells.swap(left, right)
-  expect read("{names.join(",")}\n{cells.join(",")}") == expected
+  expect read("{headings.join(",")}\n{cells.join(",")}") == expected
 }

@@ -5,10 +5,11 @@ import ./calendar { BillableDate }
 pub type Money = Decimal(2)
 pub type Rent = Money where it >= 0
 
-pub table Event | title: Str {
-  move_in       | "Move-in"
-  transfer      | "Transfer"
-  move_out      | "Move-out"
+// `word` is how the clerk's file names an event, and `title` is how a bill does.
+pub table Event | word: Str  | title: Str {
+  move_in       | "move-in"  | "Move-in"
+  transfer      | "transfer" | "Transfer"
+  move_out      | "move-out" | "Move-out"
 }
 
 // What a site's lease says about the day that a tenant moves out.
