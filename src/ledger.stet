@@ -3,15 +3,10 @@ part ledger/terms, ledger/proofs, ledger/move_out_proofs
 
 import time { Date }
 import ./calendar { Anchor }
-import ./names
+import ./names { NameKey, key_of }
 import ./rows { Mistake, Row }
 import ./stays { Move, MoveOutDay, Rent, Stay }
 import ./tenants { Tenant }
-
-// Names are compared by this key, so "ann lee" and "Ann Lee" are one tenant.
-type NameKey = distinct Text
-
-fn key_of(name: Str) -> NameKey { NameKey(names.key(name)) }
 
 type Ledger {
   tenants: Map<NameKey, Tenant> = Map(),

@@ -9,7 +9,7 @@ import io
 import system
 import ./calendar { BillableDate }
 import ./ledger
-import ./names
+import ./names { key_of }
 import ./rows
 import ./runs { Dates, Totals }
 import ./statement
@@ -66,8 +66,8 @@ fn run(options: Options) {
 
 // Returns a slice of one.
 fn only_tenant(everyone: [Tenant], name: Str) -> [Tenant] {
-  key = names.key(name)
-  at = everyone.find_where(tenant => names.key(tenant.name) == key)
+  key = key_of(name)
+  at = everyone.find_where(tenant => key_of(tenant.name) == key)
     else fail Failure.unknown_tenant(name)
   everyone[at..at + 1]
 }

@@ -4,10 +4,15 @@
 // as a zero-width space or a soft hyphen. A clerk can't see them, so they mustn't change a bill.
 import unicode
 
-// Two spellings have the same key if they differ only in case, in invisible characters, in how an
+// Names are compared by this key, so "ann lee" and "Ann Lee" are one tenant.
+pub type NameKey = distinct Text
+
+pub fn key_of(name: Str) -> NameKey { NameKey(common_spelling(name)) }
+
+// Two spellings come out the same if they differ only in case, in invisible characters, in how an
 // accent was typed, or in the kind and number of spaces around their words. The file can't say
 // which language a name is in, and Turkish pairs i with İ and ı with I, so all four are one letter.
-pub fn key(name: Str) -> Text {
+fn common_spelling(name: Str) -> Text {
   // Each row needs several keys, and most names need nothing more than this.
   if name.is_ascii() { return unicode.words(name).join(" ").lower_ascii() }
 

@@ -32,7 +32,7 @@ test "names that differ only in case are one name, whatever the letter and howev
       for name in ["{char}{mark}", "i{char}{mark}ı"] {
         for spelling in in_every_case(name) {
           for typed in [spelling, unicode.nfc(spelling), unicode.nfd(spelling)] {
-            expect (name, key(typed)) == (name, key(name))
+            expect (name, key_of(typed)) == (name, key_of(name))
           }
         }
       }
@@ -44,7 +44,7 @@ test "i, I, ı and İ are one letter, under any accents" {
   letter = each("I", "ı", "İ", "I\u{307}", "i\u{307}", "I\u{200b}\u{307}")
   for first in marks {
     for second in marks {
-      expect key("K{letter}{first}{second}m") == key("ki{first}{second}m")
+      expect key_of("K{letter}{first}{second}m") == key_of("ki{first}{second}m")
     }
   }
 }
@@ -68,13 +68,13 @@ test "an accent counts on an i, and a dot counts on any other letter" {
     "ịz",
     "ịż",
   ]
-  expect Set.of(spellings.map(spelling => key(spelling))).size == spellings.size
+  expect Set.of(spellings.map(spelling => key_of(spelling))).size == spellings.size
 }
 
 test "an ASCII name has the same key as it does with an invisible character in it" {
   for code in 0..128 {
     char = Char(u8(code))
     name = "{char}A{char}{char}b {char}"
-    expect key(name) == key("{name}\u{200b}")
+    expect key_of(name) == key_of("{name}\u{200b}")
   }
 }
