@@ -1,20 +1,19 @@
 // prorate FILE [--through DATE] [--tenant NAME] [--bill-move-out-day]
 // prorate FILE --from DATE --through DATE [--csv] [--tenant NAME] [--bill-move-out-day]
 //
-// rows.stet reads the file, ledger.stet turns its rows into tenants, and statement.stet prints
-// their bills, or the part of them that runs.stet picks. The rules about money are in
-// calendar.stet, proration.stet and tenants.stet.
+// rows.stet reads the file, ledger.stet turns its rows into tenants, and selection.stet finds those
+// who were asked for. statement.stet lays out their bills, or the part of them that runs.stet
+// picks. The rules about money are in calendar.stet, proration.stet and tenants.stet.
 import cli
 import io
 import system
 import ./calendar { BillableDate }
 import ./ledger
-import ./names { key_of }
 import ./rows
 import ./runs { Dates, Totals }
+import ./selection { Selection, UnknownTenant }
 import ./statement
 import ./stays { MoveOutDay }
-import ./tenants { Tenant }
 
 // Prints each billing period's rent charges and credits, prorated to the cent.
 //
@@ -47,10 +46,10 @@ fn Options.move_out_day(self) -> MoveOutDay {
   if @bill_move_out_day { :billable } else { :free }
 }
 
-type Failure = read_failed(Text) | unknown_tenant(Text) | write_failed(Text)
+type Failure = read_failed(Text) | write_failed(Text)
 
 // The whole file is checked before anything is printed, so a mistake never leaves half a statement.
-fn run(options: Options) {
+fn bill_file(options: Options) {
   file = (io.reader_or_stdin(options.file.path()).read_all()) catch e {
     fail Failure.read_failed("{e}")
   }
@@ -58,44 +57,44 @@ fn run(options: Options) {
   events = rows.read(file)
   latest = events.max_by(row => row.date)?.date else panic("a file with no rows is refused")
   everyone = ledger.tenants_in(events, options.move_out_day())
-  tenants = if options.tenant is some(name) { only_tenant(everyone, name) } else { everyone[..] }
-  print(tenants, options.through else latest, options) catch io.Error(e) {
+  selected = Selection(everyone, options.tenant)
+  print(selected, options.through else latest, options) catch io.Error(e) {
     fail Failure.write_failed("the output is incomplete: {e}")
   }
 }
 
-// Returns a slice of one.
-fn only_tenant(everyone: [Tenant], name: Str) -> [Tenant] {
-  key = key_of(name)
-  at = everyone.find_where(tenant => key_of(tenant.name) == key)
-    else fail Failure.unknown_tenant(name)
-  everyone[at..at + 1]
-}
-
-fn print(tenants: [Tenant], through: BillableDate, options: Options) {
+fn print(selected: Selection, through: BillableDate, options: Options) {
   move_out_day = options.move_out_day()
   match options.from {
-    none => {
-      whom = if options.tenant is none { "all tenants" } else { tenants[0].name[..] }
-      io.with_stdout(add => statement.write(tenants, through, whom, move_out_day, add))
-    }
-    some(from) if options.csv => print_csv(tenants, Dates { from, through }, move_out_day)
-    some(from) => io.with_stdout(
-      add => statement.write_run(tenants, Dates { from, through }, move_out_day, add)
-    )
+    none => io.with_stdout(add => statement.write(selected, through, move_out_day, add))
+    some(from) if options.csv => print_csv_run(selected, Dates { from, through }, move_out_day)
+    some(from) => print_table_run(selected, Dates { from, through }, move_out_day)
   }
 }
 
-// Standard output gets only the rows. The closing figures wait until all of those are written.
-fn print_csv(tenants: [Tenant], dates: Dates, move_out_day: MoveOutDay) {
-  write_stderr(statement.run_opening(dates, move_out_day))
-  var totals = Totals {}
-  io.with_stdout(add => totals = statement.write_csv(tenants, dates, add))
-  write_stderr(statement.run_closing(dates, totals))
+fn print_table_run(selected: Selection, dates: Dates, move_out_day: MoveOutDay) {
+  io.with_stdout(add => {
+    statement.write_run(
+      dates,
+      move_out_day,
+      add,
+      () => statement.write_tables(selected, dates, add),
+    )
+  })
+}
+
+// Standard output gets only the rows. It's flushed ahead of the closing figures, so that they never
+// vouch for rows that were lost.
+fn print_csv_run(selected: Selection, dates: Dates, move_out_day: MoveOutDay) {
+  statement.write_run(dates, move_out_day, write_stderr, () => {
+    var totals = Totals {}
+    io.with_stdout(add => totals = statement.write_csv(selected, dates, add))
+    totals
+  })
 }
 
 // io.print_error would ignore a failure, and the clerk needs these figures.
-fn write_stderr(text: Str) {
+fn write_stderr(text: [u8]) {
   if Stderr.write(text) is :failed(reason) {
     fail Failure.write_failed("standard error is incomplete: {reason}")
   }
@@ -107,11 +106,11 @@ fn report_error(exit_code: u8, message: Str) -> u8 {
 
 fn main() -> u8 {
   options = cli.read<Options>("prorate") catch e { return cli.report(e) }
-  run(options) catch e {
+  bill_file(options) catch e {
     return match e {
       rows.Mistake(mistake) => report_error(1, "line {mistake.line}: {mistake.message}")
+      UnknownTenant { name } => report_error(2, "the file has no row for tenant \"{name}\"")
       Failure(:read_failed(message)) => report_error(2, message)
-      Failure(:unknown_tenant(name)) => report_error(2, "the file has no row for tenant \"{name}\"")
       Failure(:write_failed(message)) => report_error(3, message)
     }
   }

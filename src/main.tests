@@ -126,13 +126,8 @@ test "damaged input is billed or refused, and never hangs or panics" (
   _ = tasks.isolated(limits: tasks.Limits { cpu: :total(5s), memory: 1 << 28 }, () => {
     tenants = ledger.tenants_in(rows.read(input), :free) catch rows.Mistake(_) { return 0 }
     var printed = 0
-    statement.write(
-      tenants,
-      helpers.day("2024-12-31"),
-      "all tenants",
-      :free,
-      piece => printed += piece.size,
-    )
+    through = helpers.day("2024-12-31")
+    statement.write(Selection(tenants, none), through, :free, piece => printed += piece.size)
     printed
   })
 }

@@ -3,6 +3,7 @@ import unicode
 import ./calendar { BillableDate, Period }
 import ./proration { Line }
 import ./runs { Dates, Totals }
+import ./selection { Selection }
 import ./stays { MoveOutDay }
 import ./tenants { Bill, Tenant, total_of }
 
@@ -35,18 +36,17 @@ fn choices(move_out_day: MoveOutDay) -> Text {
 const headings: List<Text> = ["Period", "Item", "Unit", "From", "Days", "Rent", "Amount"]
 const alignments: List<unicode.Align> = [:left, :left, :left, :left, :right, :right, :right]
 
-// Passes the statement to `add`, a tenant at a time. Its last line gives the total for `whom`.
+// Passes the statement to `add`, a tenant at a time.
 pub fn write<E>(
-  all_tenants: [Tenant],
+  selected: Selection,
   through: BillableDate,
-  whom: Str,
   move_out_day: MoveOutDay,
   add: fn([u8]) fails E,
 ) {
   add("Rent for the billing periods that begin on or before {through}\n\n{choices(move_out_day)}\n")
 
   var total: i128 = 0
-  for tenant in all_tenants {
+  for tenant in selected.tenants {
     bills = tenant.bills(through)
     add(heading_of(tenant))
     add(
@@ -55,29 +55,37 @@ pub fn write<E>(
     total += total_of(bills)
   }
 
-  add("\nTotal for {whom}: {money_text(total)}\n")
+  add("\nTotal for {selected.name else "all tenants"}: {money_text(total)}\n")
 }
 
-// Passes the run to `add`, a tenant at a time.
+// Passes a run's opening to `add`, has `write_lines` write its lines, and then passes its closing.
 pub fn write_run<E>(
-  all_tenants: [Tenant],
   dates: Dates,
   move_out_day: MoveOutDay,
   add: fn([u8]) fails E,
+  write_lines: fn() -> Totals fails E,
 ) {
-  add(run_opening(dates, move_out_day))
-  totals = runs.for_each_tenant(all_tenants, dates, (tenant, bills) => {
+  add("Charges and credits dated {dates.from} to {dates.through}\n\n{choices(move_out_day)}\n")
+  totals = write_lines()
+  add(
+    "\nBilled before {dates.from}: {money_text(totals.before)}\n"
+      + "Total for this run: {money_text(totals.within)}\n"
+      + "Billed through {dates.through}: {money_text(totals.before + totals.within)}\n"
+  )
+}
+
+// Passes a run's lines to `add`, as a table for each tenant.
+pub fn write_tables<E>(selected: Selection, dates: Dates, add: fn([u8]) fails E) -> Totals {
+  runs.for_each_tenant(selected.tenants, dates, (tenant, bills) => {
     add(heading_of(tenant))
     add(table_of(bills, has_period_totals: false))
   })
-
-  add(run_closing(dates, totals))
 }
 
-// Passes just the run's lines to `add`, as CSV. Its opening and closing are left to the caller.
-pub fn write_csv<E>(all_tenants: [Tenant], dates: Dates, add: fn([u8]) fails E) -> Totals {
+// Passes a run's lines to `add`, as CSV.
+pub fn write_csv<E>(selected: Selection, dates: Dates, add: fn([u8]) fails E) -> Totals {
   add("date,tenant,unit,item,period_start,period_end,days,period_days,rent,amount\n")
-  runs.for_each_tenant(all_tenants, dates, (tenant, bills) => {
+  runs.for_each_tenant(selected.tenants, dates, (tenant, bills) => {
     for bill in bills {
       for line in bill.lines { add(csv_row(tenant, bill.period, line)) }
     }
@@ -93,16 +101,6 @@ fn csv_row(tenant: Tenant, period: Period, line: Line) -> Text {
 // begins with a byte-order mark, as a pasted one can.
 fn csv_cell(name: Str) -> Text {
   if name.has(',') or name.has('"') { "\"{name.replace(`"`, `""`)}\"" } else { name }
-}
-
-pub fn run_opening(dates: Dates, move_out_day: MoveOutDay) -> Text {
-  "Charges and credits dated {dates.from} to {dates.through}\n\n{choices(move_out_day)}\n"
-}
-
-pub fn run_closing(dates: Dates, totals: Totals) -> Text {
-  "\nBilled before {dates.from}: {money_text(totals.before)}\n"
-    + "Total for this run: {money_text(totals.within)}\n"
-    + "Billed through {dates.through}: {money_text(totals.before + totals.within)}\n"
 }
 
 fn heading_of(tenant: Tenant) -> Text { "\n{tenant.name}, anchor day {tenant.anchor}\n" }

@@ -6,13 +6,8 @@ import ./rows
 
 fn printed_table(file: Str, through: Str) -> List<Text> {
   var output = List<u8>()
-  write(
-    ledger.tenants_in(rows.read(file), :free),
-    day(through),
-    "all tenants",
-    :free,
-    piece => output.extend(piece),
-  )
+  everyone = ledger.tenants_in(rows.read(file), :free)
+  write(Selection(everyone, none), day(through), :free, piece => output.extend(piece))
   lines = output.utf8_lossy().lines().map(line => line.words().list().join(" "))
   headings_at = lines.find_where(line => line.starts_with("Period Item")) else panic("no table")
   copy lines[headings_at + 1..lines.size - 2]
