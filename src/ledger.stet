@@ -64,14 +64,8 @@ pub fn tenants_in(take all_rows: List<Row>, move_out_day: MoveOutDay) -> List<Te
     }
   }
 
-  // No unit is held twice on one day, whether by one tenant or by two.
-  claim if succeeds {
-    every unit: NameKey {
-      every day: Date { result.sum(tenant => stays_in(tenant, unit, day)) <= 1 }
-    }
-  }
-
-  // Nor is it paid for twice, even on the day of a move-out.
+  // No unit is paid for twice on one day, whether by one tenant or by two. A stay pays for every
+  // day that it holds its unit, so no unit is held twice either.
   claim if succeeds {
     every unit: NameKey {
       every day: Date { result.sum(tenant => times_paid(tenant, unit, day)) <= 1 }

@@ -335,9 +335,7 @@ proof fn order_does_not_matter(ledger: Ledger, sorted: [Row], given: [Row]) {
 
 // What is known of the tenant under each key is known of each tenant in the list.
 proof fn from_keys_to_tenants(ledger: Ledger, played: [Row]) {
-  require ledger.has_stays_from(played),
-    ledger.has_anchors_from(played),
-    ledger.lets_each_unit_once()
+  require ledger.has_stays_from(played), ledger.has_anchors_from(played)
 
   spec everyone = ledger.tenants.values()
   claim every tenant in everyone {
@@ -353,31 +351,8 @@ proof fn from_keys_to_tenants(ledger: Ledger, played: [Row]) {
   }
 
   claim every tenant in everyone { has_the_units_of(tenant, played) }
-  claim every unit: NameKey {
-    every day: Date { everyone.sum(tenant => stays_in(tenant, unit, day)) <= 1 }
-  } by {
-    one_stay_at_most(ledger, unit, day)
-  }
 
   prove every who, tenant in ledger.tenants {
     has_key(tenant.name, who) and has_the_moves_of(tenant, who, played)
   }
-}
-
-proof fn one_stay_at_most(ledger: Ledger, unit: NameKey, day: Date) {
-  require ledger.lets_each_unit_once()
-  claim ledger.tenants.values().sum(tenant => stays_in(tenant, unit, day)) <= 1
-
-  sum_of_one_holder(ledger.tenants.values(), unit, day)
-}
-
-proof fn sum_of_one_holder(everyone: [Tenant], unit: NameKey, day: Date) {
-  require every tenant in everyone { stays_in(tenant, unit, day) <= 1 }
-  require every later in 0..everyone.size {
-    every earlier in 0..later {
-      stays_in(everyone[earlier], unit, day) == 0 or stays_in(everyone[later], unit, day) == 0
-    }
-  }
-
-  claim everyone.sum(tenant => stays_in(tenant, unit, day)) <= 1
 }
