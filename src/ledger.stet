@@ -89,7 +89,7 @@ pub fn tenants_in(take all_rows: List<Row>, move_out_day: MoveOutDay) -> List<Te
     every who: NameKey {
       every unit: NameKey {
         every day: Date {
-          if gives_up(in_order, who, unit, day) {
+          if has_real_move_out(in_order, who, unit, day) {
             any tenant in result { times_paid(tenant, unit, day) > 0 }
           }
         }
@@ -114,7 +114,8 @@ pub fn tenants_in(take all_rows: List<Row>, move_out_day: MoveOutDay) -> List<Te
       every ahead in at..days.size { row.date <= days[ahead][0].date }
     }
 
-    invariant ledger.last_out.is_empty() and ledger.has_billed(joined(days[..at]), move_out_day)
+    invariant ledger.last_out.is_empty()
+      and ledger.obeys_move_out_rule(joined(days[..at]), move_out_day)
     invariant every row in joined(days[..at]) {
       every ahead in at..days.size { row.date != days[ahead][0].date }
     }

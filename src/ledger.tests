@@ -185,7 +185,7 @@ test "two tenants can swap units" {
       + "Bo (1) B2 2024-02-01..2024-02-10, A1 2024-02-10.."
 }
 
-test "a move-out day is billed if the lease says so, and a transfer's day never is" {
+test "a move-out day is billed if it's billable, and a transfer's day never is" {
   expect played(
     [ann_moves_in, "2024-02-10,Ann,transfer,A1,B2,90,", "2024-02-10,Ann,move-out,b2,,,"],
     :billable,

@@ -51,7 +51,7 @@ spec fn Ledger.lists_leavers(self, today: Date) -> Bool {
   every unit: NameKey { @lists_leaver(unit, today) }
 }
 
-spec fn Ledger.has_billed_the_same(self, before: Ledger) -> Bool {
+spec fn Ledger.has_same_billed_days(self, before: Ledger) -> Bool {
   every who: NameKey {
     every unit: NameKey {
       every day: Date { @billed(who, unit, day) == before.billed(who, unit, day) }
@@ -61,14 +61,14 @@ spec fn Ledger.has_billed_the_same(self, before: Ledger) -> Bool {
 
 // Whether nothing has been billed, and `last_out` is as it was.
 spec fn Ledger.keeps_leavers(self, before: Ledger, today: Date) -> Bool {
-  @has_billed_the_same(before) and identical(@last_out, before.last_out) and every unit: NameKey {
+  @has_same_billed_days(before) and identical(@last_out, before.last_out) and every unit: NameKey {
     @lists_leaver(unit, today) or not before.lists_leaver(unit, today)
   }
 }
 
 // Whether the row has been noted if it's a real move-out, and nothing has been billed.
 spec fn Ledger.notes(self, before: Ledger, row: Row, is_rent_change: Bool) -> Bool {
-  @has_billed_the_same(before) and every unit: NameKey {
+  @has_same_billed_days(before) and every unit: NameKey {
     (@lists_leaver(unit, row.date) or not before.lists_leaver(unit, row.date))
       and if row.action is :move_out and has_key(row.unit, unit) and not is_rent_change {
         @last_out.get(unit) is some(leaver) and has_key(row.tenant, leaver.who)
@@ -78,12 +78,12 @@ spec fn Ledger.notes(self, before: Ledger, row: Row, is_rent_change: Bool) -> Bo
   }
 }
 
-// Whether `last_out` has just the units that were given up in the first `done` of the day's rows,
-// each with a tenant who did so.
+// Whether `last_out` has just the units with a real move-out in the first `done` of the day's rows,
+// each with a tenant who made one.
 spec fn Ledger.has_noted(self, before: Ledger, same_day: [Row], done: Int) -> Bool {
   require 0 <= done <= same_day.size
 
-  @has_billed_the_same(before) and every unit: NameKey {
+  @has_same_billed_days(before) and every unit: NameKey {
     if @last_out.get(unit) is some(leaver) {
       any at in 0..done {
         is_real_move_out(same_day[at], same_day[at + 1..], leaver.who, unit)
@@ -143,12 +143,17 @@ spec fn Ledger.is_last_out(self, who: NameKey, unit: NameKey) -> Bool {
     and every other: NameKey { @listed(other, unit) == 0 }
 }
 
-spec fn Ledger.has_billed_leavers(self, before: Ledger, today: Date, lease: MoveOutDay) -> Bool {
+spec fn Ledger.has_billed_leavers(
+  self,
+  before: Ledger,
+  today: Date,
+  move_out_day: MoveOutDay,
+) -> Bool {
   every who: NameKey {
     every unit: NameKey {
       every day: Date {
         @billed(who, unit, day) - before.billed(who, unit, day)
-          == Int(lease is :billable and day == today and before.is_last_out(who, unit))
+          == Int(move_out_day is :billable and day == today and before.is_last_out(who, unit))
       }
     }
   }
@@ -193,12 +198,12 @@ proof fn billing_changes_no_move(before: Ledger, after: Ledger, played: [Row], t
 // What is true between days.
 
 // Whether a move-out day is only billed for a unit that nobody else pays for on it.
-spec fn Ledger.bills_each_unit_once(self, lease: MoveOutDay) -> Bool {
+spec fn Ledger.bills_each_unit_once(self, move_out_day: MoveOutDay) -> Bool {
   every unit: NameKey {
     every day: Date {
       every who: NameKey {
         @billed(who, unit, day) == 0
-          or (lease is :billable and @billed(who, unit, day) == 1 and every other: NameKey {
+          or (move_out_day is :billable and @billed(who, unit, day) == 1 and every other: NameKey {
             @held(other, unit, day) == 0 and (other == who or @billed(other, unit, day) == 0)
           })
       }
@@ -215,7 +220,7 @@ spec fn Ledger.bills_only_real_move_outs(self, played: [Row]) -> Bool {
   every who: NameKey {
     every unit: NameKey {
       every day: Date {
-        if @billed(who, unit, day) > 0 { gives_up(played, who, unit, day) }
+        if @billed(who, unit, day) > 0 { has_real_move_out(played, who, unit, day) }
       }
     }
   }
@@ -225,16 +230,16 @@ spec fn Ledger.misses_no_move_out(self, played: [Row]) -> Bool {
   every who: NameKey {
     every unit: NameKey {
       every day: Date {
-        if gives_up(played, who, unit, day) { @is_paid_for(unit, day) }
+        if has_real_move_out(played, who, unit, day) { @is_paid_for(unit, day) }
       }
     }
   }
 }
 
-spec fn Ledger.has_billed(self, played: [Row], lease: MoveOutDay) -> Bool {
-  @bills_each_unit_once(lease)
+spec fn Ledger.obeys_move_out_rule(self, played: [Row], move_out_day: MoveOutDay) -> Bool {
+  @bills_each_unit_once(move_out_day)
     and @bills_only_real_move_outs(played)
-    and (lease is :free or @misses_no_move_out(played))
+    and (move_out_day is :free or @misses_no_move_out(played))
 }
 
 proof fn rows_on_one_more_day(earlier: [Row], same_day: [Row], today: Date, day: Date) {
@@ -246,14 +251,14 @@ proof fn rows_on_one_more_day(earlier: [Row], same_day: [Row], today: Date, day:
   )
 }
 
-proof fn given_up_on_other_days(earlier: [Row], same_day: [Row], today: Date) {
+proof fn real_move_outs_on_other_days(earlier: [Row], same_day: [Row], today: Date) {
   require every row in earlier { row.date < today }, every row in same_day { row.date == today }
   claim every who: NameKey {
     every unit: NameKey {
       every day: Date {
-        gives_up(earlier, who, unit, day)
-            == (day != today and gives_up(earlier + same_day, who, unit, day))
-          and (day < today or not gives_up(earlier, who, unit, day))
+        has_real_move_out(earlier, who, unit, day)
+            == (day != today and has_real_move_out(earlier + same_day, who, unit, day))
+          and (day < today or not has_real_move_out(earlier, who, unit, day))
       }
     }
   } by {
@@ -261,15 +266,17 @@ proof fn given_up_on_other_days(earlier: [Row], same_day: [Row], today: Date) {
   }
 }
 
-proof fn given_up_today(morning: Ledger, evening: Ledger, played: [Row], today: Date) {
+proof fn real_move_outs_today(morning: Ledger, evening: Ledger, played: [Row], today: Date) {
   require evening.has_noted(morning, rows_on(played, today), rows_on(played, today).size)
   claim every unit: NameKey {
-    if evening.last_out.get(unit) is some(leaver) { gives_up(played, leaver.who, unit, today) }
+    if evening.last_out.get(unit) is some(leaver) {
+      has_real_move_out(played, leaver.who, unit, today)
+    }
   }
 
   claim every who: NameKey {
     every unit: NameKey {
-      if gives_up(played, who, unit, today) { evening.last_out.has(unit) }
+      if has_real_move_out(played, who, unit, today) { evening.last_out.has(unit) }
     }
   }
 }
@@ -300,15 +307,16 @@ proof fn one_more_day_billed(
   night: Ledger,
   earlier: [Row],
   same_day: [Row],
-  lease: MoveOutDay,
+  move_out_day: MoveOutDay,
 ) {
   require same_day.size > 0, every row in same_day { row.date == same_day[0].date }
   require every row in earlier { row.date < same_day[0].date }
-  require morning.has_billed(earlier, lease)
+  require morning.obeys_move_out_rule(earlier, move_out_day)
   require evening.is_sound(same_day[0].date), evening.has_the_past_of(morning, same_day[0].date)
   require evening.has_noted(morning, same_day, same_day.size)
-  require night.has_same_moves(evening), night.has_billed_leavers(evening, same_day[0].date, lease)
-  claim night.has_billed(earlier + same_day, lease)
+  require night.has_same_moves(evening),
+    night.has_billed_leavers(evening, same_day[0].date, move_out_day)
+  claim night.obeys_move_out_rule(earlier + same_day, move_out_day)
 
   spec today = same_day[0].date
   prove every who: NameKey { night.has_same_counts(evening, who) } by {
@@ -316,8 +324,8 @@ proof fn one_more_day_billed(
   }
 
   rows_on_one_more_day(earlier, same_day, today, today)
-  given_up_on_other_days(earlier, same_day, today)
-  given_up_today(morning, evening, earlier + same_day, today)
+  real_move_outs_on_other_days(earlier, same_day, today)
+  real_move_outs_today(morning, evening, earlier + same_day, today)
   prove every who: NameKey {
     every unit: NameKey {
       every day: Date {
@@ -326,10 +334,10 @@ proof fn one_more_day_billed(
     }
   }
 
-  prove night.bills_each_unit_once(lease)
+  prove night.bills_each_unit_once(move_out_day)
   prove night.bills_only_real_move_outs(earlier + same_day)
   prove every unit: NameKey {
-    if lease is :billable and evening.last_out.has(unit) { night.is_paid_for(unit, today) }
+    if move_out_day is :billable and evening.last_out.has(unit) { night.is_paid_for(unit, today) }
   } by {
     paid_for_today(evening, night, unit, today)
   }
@@ -344,8 +352,8 @@ proof fn one_more_day_billed(
     still_paid_for(morning, night, unit, day)
   }
 
-  prove lease is :free or night.misses_no_move_out(earlier)
-  prove lease is :free or night.misses_no_move_out(earlier + same_day)
+  prove move_out_day is :free or night.misses_no_move_out(earlier)
+  prove move_out_day is :free or night.misses_no_move_out(earlier + same_day)
 }
 
 // At the end of the file.
@@ -359,28 +367,28 @@ proof fn paid_is_held_or_billed(tenant: Tenant) {
   }
 }
 
-proof fn what_each_tenant_pays(ledger: Ledger, played: [Row], lease: MoveOutDay) {
+proof fn what_each_tenant_pays(ledger: Ledger, played: [Row], move_out_day: MoveOutDay) {
   require ledger.has_stays_from(played),
     ledger.lets_each_unit_once(),
-    ledger.has_billed(played, lease)
+    ledger.obeys_move_out_rule(played, move_out_day)
 
   spec everyone = ledger.tenants.values()
   claim every unit: NameKey {
     every day: Date { everyone.sum(tenant => times_paid(tenant, unit, day)) <= 1 }
   } by {
-    one_payer_at_most(ledger, unit, day, lease)
+    one_payer_at_most(ledger, unit, day, move_out_day)
   }
 
   claim every tenant in everyone {
     every who: NameKey {
-      if has_key(tenant.name, who) { pays_only_for(tenant, who, played, lease) }
+      if has_key(tenant.name, who) { pays_only_for(tenant, who, played, move_out_day) }
     }
   }
 
   claim every who: NameKey {
     every unit: NameKey {
       every day: Date {
-        if lease is :billable and gives_up(played, who, unit, day) {
+        if move_out_day is :billable and has_real_move_out(played, who, unit, day) {
           any tenant in everyone { times_paid(tenant, unit, day) > 0 }
         }
       }
@@ -390,9 +398,9 @@ proof fn what_each_tenant_pays(ledger: Ledger, played: [Row], lease: MoveOutDay)
   }
 
   prove every who, tenant in ledger.tenants {
-    has_key(tenant.name, who) and pays_only_for(tenant, who, played, lease)
+    has_key(tenant.name, who) and pays_only_for(tenant, who, played, move_out_day)
   } by {
-    only_move_outs_are_extra(ledger, played, who, tenant, lease)
+    only_move_outs_are_extra(ledger, played, who, tenant, move_out_day)
   }
 }
 
@@ -401,11 +409,11 @@ proof fn only_move_outs_are_extra(
   played: [Row],
   who: NameKey,
   tenant: Tenant,
-  lease: MoveOutDay,
+  move_out_day: MoveOutDay,
 ) {
   require ledger.tenants.get(who) == tenant
-  require ledger.bills_only_real_move_outs(played), ledger.bills_each_unit_once(lease)
-  claim pays_only_for(tenant, who, played, lease)
+  require ledger.bills_only_real_move_outs(played), ledger.bills_each_unit_once(move_out_day)
+  claim pays_only_for(tenant, who, played, move_out_day)
 
   paid_is_held_or_billed(tenant)
 }
@@ -416,8 +424,8 @@ proof fn someone_pays(ledger: Ledger, unit: NameKey, day: Date) {
   }
 }
 
-proof fn one_payer_at_most(ledger: Ledger, unit: NameKey, day: Date, lease: MoveOutDay) {
-  require ledger.lets_each_unit_once(), ledger.bills_each_unit_once(lease)
+proof fn one_payer_at_most(ledger: Ledger, unit: NameKey, day: Date, move_out_day: MoveOutDay) {
+  require ledger.lets_each_unit_once(), ledger.bills_each_unit_once(move_out_day)
   claim ledger.tenants.values().sum(tenant => times_paid(tenant, unit, day)) <= 1
 
   prove every tenant in ledger.tenants.values() {

@@ -51,14 +51,13 @@ spec fn moves_in_next(later: [Row], who: NameKey, unit: NameKey) -> Bool {
   }
 }
 
-// Whether the row is the tenant's move-out from the unit, and isn't part of a rent change. `later`
-// is the rest of the day's rows.
+// A real move-out is one that isn't part of a rent change. This is whether the row is the tenant's
+// real move-out from the unit. `later` is the rest of the day's rows.
 spec fn is_real_move_out(row: Row, later: [Row], who: NameKey, unit: NameKey) -> Bool {
   row.action is :move_out and is_about(row, who, unit) and not moves_in_next(later, who, unit)
 }
 
-// Whether the tenant moves out of the unit that day, other than as part of a rent change.
-spec fn gives_up(in_order: [Row], who: NameKey, unit: NameKey, day: Date) -> Bool {
+spec fn has_real_move_out(in_order: [Row], who: NameKey, unit: NameKey, day: Date) -> Bool {
   opaque
   same_day = rows_on(in_order, day)
   any at in 0..same_day.size {
@@ -69,14 +68,19 @@ spec fn gives_up(in_order: [Row], who: NameKey, unit: NameKey, day: Date) -> Boo
 spec fn rows_on(in_order: [Row], day: Date) -> [Row] { in_order.filter(row => row.date == day) }
 
 // Whether the tenant pays for the days that they have a unit, and for no others, except that a
-// billable day on which they gave it up may be paid for too.
-spec fn pays_only_for(tenant: Tenant, who: NameKey, in_order: [Row], lease: MoveOutDay) -> Bool {
+// billable day of their real move-out from it may be paid for too.
+spec fn pays_only_for(
+  tenant: Tenant,
+  who: NameKey,
+  in_order: [Row],
+  move_out_day: MoveOutDay,
+) -> Bool {
   every unit: NameKey {
     every day: Date {
       times_paid(tenant, unit, day) == stays_in(tenant, unit, day)
-        or (lease is :billable
+        or (move_out_day is :billable
           and times_paid(tenant, unit, day) > stays_in(tenant, unit, day)
-          and gives_up(in_order, who, unit, day))
+          and has_real_move_out(in_order, who, unit, day))
     }
   }
 }
