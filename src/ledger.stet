@@ -1,5 +1,5 @@
 // Plays the rows in order of date, to find each tenant's stays.
-part ledger/terms, ledger/proofs, ledger/move_out_proofs
+part ledger/move_out_day, ledger/terms, ledger/proofs, ledger/move_out_proofs
 
 import time { Date }
 import ./calendar { Anchor }
@@ -12,13 +12,7 @@ type Ledger {
   tenants: Map<NameKey, Tenant> = Map(),
   // For each unit, who is in it, and the position of that stay among theirs.
   occupants: Map<NameKey, Map<NameKey, Size>> = Map(),
-  // For each unit that has been moved out of today, the last stay to end that way. A move-out that
-  // is part of a rent change doesn't count.
-  last_out: Map<NameKey, Leaver> = Map(),
 }
-
-// A tenant, and the position of a stay among theirs.
-data Leaver { who: NameKey, at: Size }
 
 // Returns the tenants in the order that they first moved in. Rows of the same date are played in
 // the order of the file.
@@ -72,8 +66,8 @@ pub fn tenants_in(take all_rows: List<Row>, move_out_day: MoveOutDay) -> List<Te
     }
   }
 
-  // The only extra days that a tenant pays for are billable days on which they moved out, other
-  // than as part of a rent change. The sort keeps the rows of one date in the file's order.
+  // The only extra days that a tenant pays for are billable days of their own real move-outs, which
+  // ledger/move_out_day.stet explains. The sort keeps the rows of one date in the file's order.
   spec in_order = (old all_rows).sorted_by(row => row.date)
   claim if succeeds {
     every tenant in result {
@@ -83,8 +77,7 @@ pub fn tenants_in(take all_rows: List<Row>, move_out_day: MoveOutDay) -> List<Te
     }
   }
 
-  // A billable move-out day is only free to the tenant if another stay in the unit pays for it, or
-  // if the move-out is part of a rent change.
+  // The billable day of a real move-out is only free to the tenant if another stay pays for it.
   claim if succeeds and move_out_day is :billable {
     every who: NameKey {
       every unit: NameKey {
@@ -114,16 +107,15 @@ pub fn tenants_in(take all_rows: List<Row>, move_out_day: MoveOutDay) -> List<Te
       every ahead in at..days.size { row.date <= days[ahead][0].date }
     }
 
-    invariant ledger.last_out.is_empty()
-      and ledger.obeys_move_out_rule(joined(days[..at]), move_out_day)
+    invariant ledger.obeys_move_out_rule(joined(days[..at]), move_out_day)
     invariant every row in joined(days[..at]) {
       every ahead in at..days.size { row.date != days[ahead][0].date }
     }
 
     spec morning = ledger
-    ledger.play_day(same_day, proof_only(joined(days[..at])))
+    row_stays = ledger.play_day(same_day, proof_only(joined(days[..at])))
     spec evening = ledger
-    ledger.end_day(same_day[0].date, move_out_day)
+    if move_out_day is :billable { ledger.bill_move_out_day(same_day, row_stays) }
     proof billing_changes_no_move(evening, ledger, joined(days[..at]) + same_day, same_day[0].date)
     proof one_more_day_billed(morning, evening, ledger, joined(days[..at]), same_day, move_out_day)
   }
@@ -134,19 +126,19 @@ pub fn tenants_in(take all_rows: List<Row>, move_out_day: MoveOutDay) -> List<Te
   ledger.tenants.values()
 }
 
-// Plays all the rows of one date. `earlier` is the rows that have been played so far.
-fn Ledger.play_day(edit self, same_day: [Row], earlier: ProofOnly<[Row]>) {
+// Plays all the rows of one date, and returns each one's stay, as `play` does.
+// `earlier` is the rows that have been played so far.
+fn Ledger.play_day(edit self, same_day: [Row], earlier: ProofOnly<[Row]>) -> List<Size> {
   proved require same_day.size > 0, every row in same_day { row.date == same_day[0].date }
   proved require every row in earlier { row.date <= same_day[0].date }
   proved require @is_sound(same_day[0].date), @has_played(earlier), @lets_each_unit_once()
-  proved require @last_out.is_empty()
   claim if succeeds {
     @is_sound(same_day[0].date) and @has_played(earlier + same_day) and @lets_each_unit_once()
   }
 
   claim if succeeds { @has_the_past_of(old self, same_day[0].date) }
   claim if succeeds {
-    @lists_leavers(same_day[0].date) and @has_noted(old self, same_day, same_day.size)
+    @has_same_billed_days(old self) and @can_bill_move_outs(same_day, result)
   }
 
   claim if fails Mistake { line, .. } {
@@ -154,15 +146,14 @@ fn Ledger.play_day(edit self, same_day: [Row], earlier: ProofOnly<[Row]>) {
   }
 
   spec today = same_day[0].date
-  rent_changes = rent_changes_in(same_day)
+  var row_stays = List<Size>()
   for at, row in same_day {
     invariant @is_sound(today) and @has_played(earlier + same_day[..at])
     invariant @has_the_past_of(old self, today) and @only_adds(old self, same_day[..at])
-    invariant @lists_leavers(today) and @has_noted(old self, same_day, at)
+    invariant @has_same_billed_days(old self) and @can_bill_move_outs(same_day[..at], row_stays)
 
     spec before = self
-    @play(row, is_rent_change: rent_changes.has(at))
-    proof one_more_row_noted(old self, before, self, same_day, at, rent_changes.has(at))
+    row_stays.push(@play(row))
     proof one_more_row(before, self, earlier + same_day[..at], row)
     prove earlier + same_day[..at + 1] == earlier + same_day[..at] + [row]
   }
@@ -171,105 +162,34 @@ fn Ledger.play_day(edit self, same_day: [Row], earlier: ProofOnly<[Row]>) {
   for row in reverse same_day { @refuse_shared_unit(row) }
 
   proof checking_arrivals_is_enough(old self, self, same_day, today)
+  row_stays
 }
 
-// Returns the positions of the move-outs that are part of a rent change, because the tenant's next
-// row that names the unit is a move-in.
-fn rent_changes_in(same_day: [Row]) -> Set<Int> {
-  claim every at in 0..same_day.size { is_marked_rightly(same_day, at, result.has(at)) }
-
-  var found = Set<Int>()
-  var moving_in = Set<(NameKey, NameKey)>()  // each tenant and unit whose next row is a move-in
-  for at, row in reverse same_day {
-    invariant every position: Int { position >= at or not found.has(position) }
-    invariant every done in at..same_day.size { is_marked_rightly(same_day, done, found.has(done)) }
-    invariant every who: NameKey {
-      every unit: NameKey {
-        moving_in.has((who, unit)) == moves_in_next(same_day[at..], who, unit)
-      }
-    }
-
-    proof one_row_earlier(same_day, at)
-    (tenant, unit) = (key_of(row.tenant), key_of(row.unit))
-    match row.action {
-      :move_in(_, _) => _ = moving_in.add((tenant, unit))
-      :transfer(to_unit, _) => {
-        _ = moving_in.swap_remove((tenant, unit))
-        _ = moving_in.swap_remove((tenant, key_of(to_unit)))
-      }
-      :move_out => if moving_in.swap_remove((tenant, unit)) { _ = found.add(at) }
-    }
-  }
-
-  found
-}
-
-fn Ledger.end_day(edit self, today: Date, move_out_day: MoveOutDay) {
-  proved require @lists_leavers(today)
-  claim @last_out.is_empty() and @has_same_moves(old self)
-  claim @has_billed_leavers(old self, today, move_out_day)
-
-  if move_out_day is :billable { @bill_move_outs(today) }
-  @last_out.clear()
-}
-
-// Bills the day to the last tenant out of each unit that has been left empty. If a unit has someone
-// in it at the day's end, they pay for that day, and billing a move-out would charge for it twice.
-fn Ledger.bill_move_outs(edit self, today: Date) {
-  proved require @lists_leavers(today)
-  claim @has_same_moves(old self)
-  claim @has_billed_leavers(old self, today, :billable)
-
-  for unit, leaver in @last_out {
-    invariant @has_same_moves(old self)
-    invariant every ahead: NameKey {
-      if _rest.has(ahead) { @lists_leaver(ahead, today) }
-    }
-
-    invariant every who: NameKey {
-      every place: NameKey {
-        every day: Date {
-          @billed(who, place, day) - (old self).billed(who, place, day)
-            == Int(day == today and not _rest.has(place) and (old self).is_last_out(who, place))
-        }
-      }
-    }
-
-    occupants = @occupants.get(unit) else panic("the unit has been moved out of")
-    prove occupants.is_empty() or @listed(occupants.keys()[0], unit) == 1
-    prove every who: NameKey {
-      (old self).is_last_out(who, unit) == (who == leaver.who and occupants.is_empty())
-    }
-
-    if occupants.is_empty() {
-      edit tenant = @tenants.get(leaver.who) else panic("anyone who was in a unit has moved in")
-      spec before = tenant
-      tenant.bill_move_out(leaver.at, today)
-      proof counts_after_billing(before, tenant, leaver.at, today)
-    }
-  }
-}
-
-fn Ledger.play(edit self, row: Row, is_rent_change: Bool) {
+// Returns the position, among the tenant's stays, of the one in the row's `unit`. That's the stay
+// that a move-in begins, or that a transfer or a move-out ends.
+fn Ledger.play(edit self, row: Row) -> Size {
   proved require @is_sound(row.date)
   claim if succeeds { @is_sound(row.date) }
   claim if succeeds { @follows(old self, row) }
-  claim if succeeds { @notes(old self, row, is_rent_change) }
+  claim if succeeds {
+    @leaves_billing_alone(old self, row.date) and @can_bill_row(row, result)
+  }
+
   claim succeeds == (old self).permits(row)
   claim if fails Mistake { line, .. } { line == row.line }
 
   match row.action {
     :move_in(rent, anchor) => @move_in(row, rent, anchor)
     :transfer(to_unit, rent) => @transfer(row, to_unit, rent)
-    :move_out => @move_out(row, is_rent_change)
+    :move_out => @move_out(row)
   }
 }
 
-fn Ledger.move_in(edit self, row: Row, rent: Rent, anchor: Anchor?) {
+fn Ledger.move_in(edit self, row: Row, rent: Rent, anchor: Anchor?) -> Size {
   proved require row.action == :move_in(rent, anchor)
   proved require @lists_open_stays(row.date)
   claim if succeeds { @follows(old self, row) }
-  claim if succeeds { @keeps_leavers(old self, row.date) }
+  claim if succeeds { @leaves_billing_alone(old self, row.date) }
   claim succeeds == (old self).permits(row)
   claim if fails Mistake { line, .. } { line == row.line }
 
@@ -283,43 +203,47 @@ fn Ledger.move_in(edit self, row: Row, rent: Rent, anchor: Anchor?) {
   at = tenant.move_in(row.unit, rent, row.date)
   proof counts_after_move(before, tenant, at, row)
   @occupy(row, row.unit, at)
+  at
 }
 
-fn Ledger.transfer(edit self, row: Row, to_unit: Str, rent: Rent) {
+fn Ledger.transfer(edit self, row: Row, to_unit: Str, rent: Rent) -> Size {
   proved require row.action == :transfer(to_unit, rent)
   proved require @lists_open_stays(row.date)
   claim if succeeds { @follows(old self, row) }
-  claim if succeeds { @keeps_leavers(old self, row.date) }
+  claim if succeeds { @leaves_billing_alone(old self, row.date) }
   claim succeeds == (old self).permits(row)
   claim if fails Mistake { line, .. } { line == row.line }
 
-  if key_of(to_unit) == key_of(row.unit) {
-    fail row.mistake("a transfer needs two different units")
-  }
+  (who, unit) = (key_of(row.tenant), key_of(row.unit))
+  if key_of(to_unit) == unit { fail row.mistake("a transfer needs two different units") }
 
-  old_stay = @vacate(row)
-  spec before = @tenant_of(row)
-  new_stay = @tenant_of(row).transfer(old_stay, to_unit, rent, row.date)
-  proof counts_after_move(before, @tenant_of(row), old_stay, row)
+  old_stay = @vacate(who, unit) else fail not_in_unit(row)
+  spec before = @tenant_of(who)
+  new_stay = @tenant_of(who).transfer(old_stay, to_unit, rent, row.date)
+  proof counts_after_move(before, @tenant_of(who), old_stay, row)
   @occupy(row, to_unit, new_stay)
+  old_stay
 }
 
-fn Ledger.move_out(edit self, row: Row, is_rent_change: Bool) {
+fn Ledger.move_out(edit self, row: Row) -> Size {
   proved require row.action is :move_out
   proved require @lists_open_stays(row.date)
   claim if succeeds { @follows(old self, row) }
-  claim if succeeds { @notes(old self, row, is_rent_change) }
+  claim if succeeds {
+    @leaves_billing_alone(old self, row.date) and @can_bill_row(row, result)
+  }
+
   claim succeeds == (old self).permits(row)
   claim if fails Mistake { line, .. } { line == row.line }
 
-  at = @vacate(row)
-  spec before = @tenant_of(row)
-  @tenant_of(row).move_out(at, row.date)
-  proof counts_after_move(before, @tenant_of(row), at, row)
-  (unit, leaver) = (key_of(row.unit), Leaver { who: key_of(row.tenant), at })
-  if not is_rent_change { @last_out[unit] = leaver }
+  (who, unit) = (key_of(row.tenant), key_of(row.unit))
+  at = @vacate(who, unit) else fail not_in_unit(row)
+  spec before = @tenant_of(who)
+  @tenant_of(who).move_out(at, row.date)
+  proof counts_after_move(before, @tenant_of(who), at, row)
   prove @counts_days_of(old self, row)  // Taking these apart keeps the search short.
   prove @records(old self, row)         // Likewise.
+  at
 }
 
 fn Ledger.occupy(edit self, row: Row, unit: Str, stay: Size) {
@@ -336,18 +260,17 @@ fn Ledger.occupy(edit self, row: Row, unit: Str, stay: Size) {
   occupants[tenant] = stay
 }
 
-// Takes the row's tenant out of its unit, and returns the position of their stay there.
-fn Ledger.vacate(edit self, row: Row) -> Size {
-  spec who = key_of(row.tenant)
-  spec stay = (old self).position(who, key_of(row.unit))
-  claim succeeds == (stay is not none)
-  claim if succeeds {
-    result == stay and @only_relists(old self, who, key_of(row.unit), none)
-  }
+// Takes the tenant out of the unit, and returns the position of their stay there, if they had one.
+fn Ledger.vacate(edit self, who: NameKey, unit: NameKey) -> Size? {
+  claim result == (old self).position(who, unit)
+  claim @only_relists(old self, who, unit, none)
 
-  edit occupants = @occupants.get_or_insert(key_of(row.unit), Map())
-  occupants.swap_remove(key_of(row.tenant))
-    else fail row.mistake("{row.tenant} isn't in unit {row.unit} on {row.date}")
+  edit occupants = @occupants.get_or_insert(unit, Map())
+  occupants.swap_remove(who)
+}
+
+fn not_in_unit(row: Row) -> Mistake {
+  row.mistake("{row.tenant} isn't in unit {row.unit} on {row.date}")
 }
 
 // Fails if the row put its tenant in a unit that someone else still has, as both would pay for it.
@@ -371,6 +294,6 @@ fn Ledger.refuse_shared_unit(self, row: Row) {
   }
 }
 
-fn Ledger.tenant_of(self, row: Row) -> edit Tenant {
-  @tenants.get(key_of(row.tenant)) else panic("anyone who was in a unit has moved in")
+fn Ledger.tenant_of(self, who: NameKey) -> edit Tenant {
+  @tenants.get(who) else panic("anyone who was in a unit has moved in")
 }

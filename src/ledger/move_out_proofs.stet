@@ -5,16 +5,71 @@ spec fn Ledger.billed(self, who: NameKey, unit: NameKey, day: Date) -> Int {
   if @tenants.get(who) is some(tenant) { move_outs_billed(tenant, unit, day) } else { 0 }
 }
 
-// Finding the day's rent changes.
+// Playing a day's rows, which bills no move-out.
 
-// Whether the row at this position, if it's a move-out, is marked just if it's a rent change's.
-spec fn is_marked_rightly(same_day: [Row], at: Int, is_marked: Bool) -> Bool {
-  require 0 <= at < same_day.size
-
+spec fn Ledger.has_same_billed_days(self, before: Ledger) -> Bool {
   every who: NameKey {
     every unit: NameKey {
-      if same_day[at].action is :move_out and is_about(same_day[at], who, unit) {
-        is_marked == moves_in_next(same_day[at + 1..], who, unit)
+      every day: Date { @billed(who, unit, day) == before.billed(who, unit, day) }
+    }
+  }
+}
+
+// Whether the tenant's stay at this position ended in a move-out from the unit today, which hasn't
+// been billed.
+spec fn Ledger.can_bill(self, who: NameKey, unit: NameKey, stay: Size, today: Date) -> Bool {
+  @tenants.get(who) is some(tenant)
+    and tenant.can_bill_move_out(stay, today)
+    and has_key(tenant.stays[stay].unit, unit)
+}
+
+// Whether the row, if it's a move-out, can be billed to the stay at this position.
+spec fn Ledger.can_bill_row(self, row: Row, stay: Size) -> Bool {
+  every who: NameKey {
+    every unit: NameKey {
+      if row.action is :move_out and is_about(row, who, unit) {
+        @can_bill(who, unit, stay, row.date)
+      }
+    }
+  }
+}
+
+spec fn Ledger.can_bill_move_outs(self, played: [Row], row_stays: [Size]) -> Bool {
+  row_stays.size == played.size
+    and every at in 0..played.size { @can_bill_row(played[at], row_stays[at]) }
+}
+
+// Whether no move-out has been billed, and each that could be billed today still can.
+spec fn Ledger.leaves_billing_alone(self, before: Ledger, today: Date) -> Bool {
+  @has_same_billed_days(before) and every who: NameKey {
+    every unit: NameKey {
+      every stay: Size {
+        if before.can_bill(who, unit, stay, today) { @can_bill(who, unit, stay, today) }
+      }
+    }
+  }
+}
+
+// Finding the day's real move-outs.
+
+// Whether `found` has a real move-out from just the units that have one in the rows from `first`
+// on.
+spec fn lists_real_move_outs(
+  found: Map<NameKey, RealMoveOut>,
+  same_day: [Row],
+  first: Int,
+) -> Bool {
+  require 0 <= first <= same_day.size
+
+  every unit: NameKey {
+    if found.get(unit) is some(move_out) {
+      move_out.at < same_day.size
+        and is_real_move_out(same_day[move_out.at], same_day[move_out.at + 1..], move_out.who, unit)
+    } else {
+      every who: NameKey {
+        every at in first..same_day.size {
+          not is_real_move_out(same_day[at], same_day[at + 1..], who, unit)
+        }
       }
     }
   }
@@ -32,83 +87,6 @@ proof fn one_row_earlier(same_day: [Row], at: Int) {
         }
     }
   }
-}
-
-// Noting the day's move-outs.
-
-// Whether the unit's entry in `last_out`, if any, is a move-out from it that could be billed today.
-spec fn Ledger.lists_leaver(self, unit: NameKey, today: Date) -> Bool {
-  if @last_out.get(unit) is some(leaver) {
-    @tenants.get(leaver.who) is some(tenant)
-      and tenant.can_bill_move_out(leaver.at, today)
-      and has_key(tenant.stays[leaver.at].unit, unit)
-  } else {
-    true
-  }
-}
-
-spec fn Ledger.lists_leavers(self, today: Date) -> Bool {
-  every unit: NameKey { @lists_leaver(unit, today) }
-}
-
-spec fn Ledger.has_same_billed_days(self, before: Ledger) -> Bool {
-  every who: NameKey {
-    every unit: NameKey {
-      every day: Date { @billed(who, unit, day) == before.billed(who, unit, day) }
-    }
-  }
-}
-
-// Whether nothing has been billed, and `last_out` is as it was.
-spec fn Ledger.keeps_leavers(self, before: Ledger, today: Date) -> Bool {
-  @has_same_billed_days(before) and identical(@last_out, before.last_out) and every unit: NameKey {
-    @lists_leaver(unit, today) or not before.lists_leaver(unit, today)
-  }
-}
-
-// Whether the row has been noted if it's a real move-out, and nothing has been billed.
-spec fn Ledger.notes(self, before: Ledger, row: Row, is_rent_change: Bool) -> Bool {
-  @has_same_billed_days(before) and every unit: NameKey {
-    (@lists_leaver(unit, row.date) or not before.lists_leaver(unit, row.date))
-      and if row.action is :move_out and has_key(row.unit, unit) and not is_rent_change {
-        @last_out.get(unit) is some(leaver) and has_key(row.tenant, leaver.who)
-      } else {
-        @last_out.get(unit) == before.last_out.get(unit)
-      }
-  }
-}
-
-// Whether `last_out` has just the units with a real move-out in the first `done` of the day's rows,
-// each with a tenant who made one.
-spec fn Ledger.has_noted(self, before: Ledger, same_day: [Row], done: Int) -> Bool {
-  require 0 <= done <= same_day.size
-
-  @has_same_billed_days(before) and every unit: NameKey {
-    if @last_out.get(unit) is some(leaver) {
-      any at in 0..done {
-        is_real_move_out(same_day[at], same_day[at + 1..], leaver.who, unit)
-      }
-    } else {
-      every who: NameKey {
-        every at in 0..done {
-          not is_real_move_out(same_day[at], same_day[at + 1..], who, unit)
-        }
-      }
-    }
-  }
-}
-
-proof fn one_more_row_noted(
-  morning: Ledger,
-  before: Ledger,
-  after: Ledger,
-  same_day: [Row],
-  at: Int,
-  is_rent_change: Bool,
-) {
-  require 0 <= at < same_day.size, is_marked_rightly(same_day, at, is_rent_change)
-  require before.has_noted(morning, same_day, at), after.notes(before, same_day[at], is_rent_change)
-  claim after.has_noted(morning, same_day, at + 1)
 }
 
 // Billing them.
@@ -136,25 +114,75 @@ spec fn Ledger.has_same_moves(self, before: Ledger) -> Bool {
   }
 }
 
-// Whether the tenant was the last to move out of the unit today, and it's now empty.
-spec fn Ledger.is_last_out(self, who: NameKey, unit: NameKey) -> Bool {
-  @last_out.get(unit) is some(leaver)
-    and leaver.who == who
-    and every other: NameKey { @listed(other, unit) == 0 }
+spec fn Ledger.has_nobody_in(self, unit: NameKey) -> Bool {
+  every who: NameKey { @listed(who, unit) == 0 }
 }
 
-spec fn Ledger.has_billed_leavers(
+// Whether the unit's last real move-out is the tenant's, and it's now empty.
+spec fn Ledger.is_last_out(
   self,
-  before: Ledger,
-  today: Date,
-  move_out_day: MoveOutDay,
+  last_move_outs: Map<NameKey, RealMoveOut>,
+  who: NameKey,
+  unit: NameKey,
 ) -> Bool {
-  every who: NameKey {
+  last_move_outs.get(unit) is some(move_out) and move_out.who == who and @has_nobody_in(unit)
+}
+
+// Whether all that has been billed since `before` is today, once for each empty unit that has had a
+// real move-out, to a tenant who made one.
+spec fn Ledger.adds_move_out_day(self, before: Ledger, same_day: [Row], today: Date) -> Bool {
+  every unit: NameKey {
+    every who: NameKey {
+      (every day: Date {
+        @billed(who, unit, day) == before.billed(who, unit, day)
+          or (day == today
+            and @billed(who, unit, day) == before.billed(who, unit, day) + 1
+            and before.has_nobody_in(unit)
+            and has_real_move_out(same_day, who, unit, today)
+            and every other: NameKey {
+              other == who or @billed(other, unit, day) == before.billed(other, unit, day)
+            })
+      })
+        and if before.has_nobody_in(unit) and has_real_move_out(same_day, who, unit, today) {
+          any payer: NameKey { @billed(payer, unit, today) > 0 }
+        } else {
+          true
+        }
+    }
+  }
+}
+
+proof fn billing_the_last_is_right(
+  before: Ledger,
+  after: Ledger,
+  same_day: [Row],
+  last_move_outs: Map<NameKey, RealMoveOut>,
+  today: Date,
+) {
+  require every row in same_day { row.date == today }
+  require lists_real_move_outs(last_move_outs, same_day, 0)
+  require every who: NameKey {
     every unit: NameKey {
       every day: Date {
-        @billed(who, unit, day) - before.billed(who, unit, day)
-          == Int(move_out_day is :billable and day == today and before.is_last_out(who, unit))
+        after.billed(who, unit, day) - before.billed(who, unit, day)
+          == Int(day == today and before.is_last_out(last_move_outs, who, unit))
       }
+    }
+  }
+
+  claim after.adds_move_out_day(before, same_day, today)
+
+  prove identical(rows_on(same_day, today), same_day)
+  prove every unit: NameKey {
+    if last_move_outs.get(unit) is some(move_out) {
+      has_real_move_out(same_day, move_out.who, unit, today)
+        and (not before.has_nobody_in(unit) or after.billed(move_out.who, unit, today) > 0)
+    }
+  }
+
+  prove every who: NameKey {
+    every unit: NameKey {
+      if has_real_move_out(same_day, who, unit, today) { last_move_outs.has(unit) }
     }
   }
 }
@@ -236,6 +264,8 @@ spec fn Ledger.misses_no_move_out(self, played: [Row]) -> Bool {
   }
 }
 
+// Whether, for the rows played so far, no unit is paid for twice, only real move-outs are billed,
+// and someone pays for the day of each if it's billable.
 spec fn Ledger.obeys_move_out_rule(self, played: [Row], move_out_day: MoveOutDay) -> Bool {
   @bills_each_unit_once(move_out_day)
     and @bills_only_real_move_outs(played)
@@ -266,29 +296,34 @@ proof fn real_move_outs_on_other_days(earlier: [Row], same_day: [Row], today: Da
   }
 }
 
-proof fn real_move_outs_today(morning: Ledger, evening: Ledger, played: [Row], today: Date) {
-  require evening.has_noted(morning, rows_on(played, today), rows_on(played, today).size)
-  claim every unit: NameKey {
-    if evening.last_out.get(unit) is some(leaver) {
-      has_real_move_out(played, leaver.who, unit, today)
-    }
-  }
-
+proof fn real_move_outs_today(earlier: [Row], same_day: [Row], today: Date) {
+  require every row in earlier { row.date < today }, every row in same_day { row.date == today }
   claim every who: NameKey {
     every unit: NameKey {
-      if has_real_move_out(played, who, unit, today) { evening.last_out.has(unit) }
+      has_real_move_out(earlier + same_day, who, unit, today)
+        == has_real_move_out(same_day, who, unit, today)
     }
   }
+
+  rows_on_one_more_day(earlier, same_day, today, today)
+  prove identical(rows_on(same_day, today), same_day)
 }
 
-proof fn paid_for_today(evening: Ledger, night: Ledger, unit: NameKey, today: Date) {
-  require evening.is_sound(today), night.has_billed_leavers(evening, today, :billable)
-  require every who: NameKey { night.has_same_counts(evening, who) }
-  claim if evening.last_out.has(unit) { night.is_paid_for(unit, today) }
+proof fn paid_for_today(
+  evening: Ledger,
+  night: Ledger,
+  same_day: [Row],
+  who: NameKey,
+  unit: NameKey,
+  today: Date,
+) {
+  require evening.is_sound(today), night.adds_move_out_day(evening, same_day, today)
+  require every other: NameKey { night.has_same_counts(evening, other) }
+  require has_real_move_out(same_day, who, unit, today)
+  claim night.is_paid_for(unit, today)
 
-  if evening.last_out.get(unit) is some(leaver) {
-    prove every who: NameKey { night.held(who, unit, today) == evening.listed(who, unit) }
-    prove if evening.is_last_out(leaver.who, unit) { night.billed(leaver.who, unit, today) > 0 }
+  prove every other: NameKey {
+    night.held(other, unit, today) == evening.listed(other, unit)
   }
 }
 
@@ -313,9 +348,12 @@ proof fn one_more_day_billed(
   require every row in earlier { row.date < same_day[0].date }
   require morning.obeys_move_out_rule(earlier, move_out_day)
   require evening.is_sound(same_day[0].date), evening.has_the_past_of(morning, same_day[0].date)
-  require evening.has_noted(morning, same_day, same_day.size)
-  require night.has_same_moves(evening),
-    night.has_billed_leavers(evening, same_day[0].date, move_out_day)
+  require evening.has_same_billed_days(morning), night.has_same_moves(evening)
+  require match move_out_day {
+    :free => night.has_same_billed_days(evening)
+    :billable => night.adds_move_out_day(evening, same_day, same_day[0].date)
+  }
+
   claim night.obeys_move_out_rule(earlier + same_day, move_out_day)
 
   spec today = same_day[0].date
@@ -323,9 +361,8 @@ proof fn one_more_day_billed(
     same_counts_for(evening, night, who)
   }
 
-  rows_on_one_more_day(earlier, same_day, today, today)
   real_move_outs_on_other_days(earlier, same_day, today)
-  real_move_outs_today(morning, evening, earlier + same_day, today)
+  real_move_outs_today(earlier, same_day, today)
   prove every who: NameKey {
     every unit: NameKey {
       every day: Date {
@@ -336,10 +373,14 @@ proof fn one_more_day_billed(
 
   prove night.bills_each_unit_once(move_out_day)
   prove night.bills_only_real_move_outs(earlier + same_day)
-  prove every unit: NameKey {
-    if move_out_day is :billable and evening.last_out.has(unit) { night.is_paid_for(unit, today) }
+  prove every who: NameKey {
+    every unit: NameKey {
+      if move_out_day is :billable and has_real_move_out(same_day, who, unit, today) {
+        night.is_paid_for(unit, today)
+      }
+    }
   } by {
-    paid_for_today(evening, night, unit, today)
+    paid_for_today(evening, night, same_day, who, unit, today)
   }
 
   prove every unit: NameKey {
