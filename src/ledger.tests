@@ -1,9 +1,8 @@
-import unicode
 import ./helpers { header }
 import ./model { Account, Entry, Holding, ModelDay }
 
 // Describes the tenants and their stays, or else the mistake.
-fn played(lines: [Str], move_out_day: MoveOutDay = :free) -> Text {
+pub fn played(lines: [Str], move_out_day: MoveOutDay = :free) -> Text {
   found = tenants_in(rows.read(header + lines.join("\n")), move_out_day) catch e {
     return "{e.line}: {e.message}"
   }
@@ -20,7 +19,7 @@ fn played(lines: [Str], move_out_day: MoveOutDay = :free) -> Text {
     .join("; ")
 }
 
-const ann_moves_in = "2024-01-31,Ann,move-in,A1,,100,"
+pub const ann_moves_in = "2024-01-31,Ann,move-in,A1,,100,"
 
 test "the anchor is the day of the first move-in, unless it's given" {
   expect played([ann_moves_in]) == "Ann (31) A1 2024-01-31.."
@@ -48,92 +47,6 @@ test "a tenant keeps their anchor for a second unit, and when they come back" {
     == "Ann (31) A1 2024-01-31..2024-02-10, A1 2024-06-07.."
   expect played([ann_moves_in, "2024-02-10,Ann,move-in,B2,,90,10"])
     == "3: Ann already has anchor 31, so it can't be 10"
-}
-
-test "names are compared without regard to case" {
-  expect played([ann_moves_in, "2024-02-10,ANN,move-out,a1,,,"])
-    == "Ann (31) A1 2024-01-31..2024-02-10"
-}
-
-// The claims compare names by `key_of` too, so only tests can say which names are the same.
-test "an accent counts, but not its case or how it was typed" {
-  moves_in = "2024-01-31,Éva,move-in,Ä1,,100,"
-  expect played([moves_in, "2024-02-10,e\u{301}va,move-out,ä1,,,"])
-    == "Éva (31) Ä1 2024-01-31..2024-02-10"
-  expect played([moves_in, "2024-02-10,Eva,move-out,Ä1,,,"])
-    == "3: Eva isn't in unit Ä1 on 2024-02-10"
-}
-
-test "a Turkish name in capitals is the same name" {
-  expect played([
-    "2024-01-01,Ali Yılmaz,move-in,A1,,100,",
-    "2024-01-20,ALI YILMAZ,move-in,B1,,100,",
-  ]) == "Ali Yılmaz (1) A1 2024-01-01.., B1 2024-01-20.."
-  expect_one_name("İpek", "ipek")
-}
-
-test "a unit that was pasted with a zero-width space isn't let twice" {
-  expect played([ann_moves_in, "2024-02-10,Bo,move-in,A1\u{200b},,100,"])
-    == "3: unit A1\u{200b} is still rented to Ann on 2024-02-10"
-}
-
-test "a tenant who was pasted with a no-break space keeps their anchor" {
-  expect played(["2024-01-31,Ann Lee,move-in,A1,,100,", "2024-02-10,Ann\u{a0}Lee,move-in,B2,,90,"])
-    == "Ann Lee (31) A1 2024-01-31.., B2 2024-02-10.."
-}
-
-// Control characters are left out, since a cell that has one is refused.
-fn printable_chars_where(is_wanted: fn(Char) -> Bool) -> List<Char> {
-  var chars = List<Char>()
-  for code in 0..=0x10ffff {
-    char = Char.of(u32(code)) else continue
-    if is_wanted(char) and not char.is_unsafe_to_print() { chars.push(char) }
-  }
-
-  chars
-}
-
-// Whether two spellings are one tenant, and one unit, wherever a row can name them.
-fn expect_one_name(name: Str, spelling: Str) {
-  moves_in = "2024-01-31,{name},move-in,{name},,100,"
-  expect played([moves_in, "2024-02-10,{spelling},move-out,{spelling},,,"])
-    == "{name} (31) {name} 2024-01-31..2024-02-10"
-  expect played([moves_in, "2024-02-10,Bo,move-in,{spelling},,90,"]).contains("is still rented")
-  expect played([
-    moves_in,
-    "2024-02-10,Bo,move-in,B2,,90,",
-    "2024-02-11,Bo,transfer,B2,{spelling},90,",
-  ]).contains("is still rented")
-}
-
-test "no invisible character makes another name, or is a name by itself" {
-  chars = "E\u{301}va 1".char_list()
-  for unseen in printable_chars_where(char => unicode.is_default_ignorable(char)) {
-    for at in 0..=chars.size {
-      var spelling = copy chars
-      spelling.insert(at, unseen)
-      expect_one_name("Éva 1", spelling.map(char => "{char}").join(""))
-    }
-
-    expect played(["2024-01-31,{unseen} {unseen},move-in,A1,,100,"]) == "2: tenant can't be blank"
-    expect played(["2024-01-31,Ann,move-in,{unseen},,100,"]) == "2: unit can't be blank"
-  }
-}
-
-test "no kind or number of spaces between its words makes another name" {
-  for space in printable_chars_where(char => char.is_space()) {
-    for gap in ["{space}", "{space} ", " \u{200b}{space}"] {
-      expect_one_name("Ann Lee", "{gap}Ann{gap}Lee{gap}")
-    }
-  }
-}
-
-test "a character that can be seen makes another name" (char: Char) {
-  if unicode.is_printable(char) and not unicode.is_default_ignorable(char) {
-    expect key_of("A{char}1") != key_of("A1")
-  }
-
-  expect key_of("A1 1") != key_of("A 11")
 }
 
 test "a tenant can only leave a unit that they're in" {
@@ -265,7 +178,7 @@ fn possible_entries() -> List<Entry> {
   entries
 }
 
-fn expect_as_model(days: [ModelDay], entries: [Entry], move_out_day: MoveOutDay) {
+fn expect_stays_as_model(days: [ModelDay], entries: [Entry], move_out_day: MoveOutDay) {
   file = model.file_of(days, entries)
   expected = model.accounts_of(days, entries, move_out_day is :billable) catch refusal {
     // With two tenants there is one message. The file is compared so that a failure shows it.
@@ -289,7 +202,7 @@ test "any three rows are played or refused as the model has it" {
   for first in entries {
     for second in entries {
       for third in entries {
-        expect_as_model(days, earlier + [first, second, third], move_out_day)
+        expect_stays_as_model(days, earlier + [first, second, third], move_out_day)
       }
     }
   }
@@ -330,12 +243,12 @@ fn busy_days(entries: List<Entry>, length: Int) -> List<List<Entry>> {
 test "any five moves on one day are billed as the model has it" {
   days = copy model.days_around(2024)[..3]
   for entries in busy_days(possible_mornings()[each(0..4)], 5) {
-    expect_as_model(days, entries, :billable)
+    expect_stays_as_model(days, entries, :billable)
   }
 }
 
 // Each tenant, unit and day that is paid for, or none if the rows are refused.
-fn days_paid(days: [ModelDay], entries: [Entry], move_out_day: MoveOutDay) -> List<Text>? {
+fn days_paid_by_stays(days: [ModelDay], entries: [Entry], move_out_day: MoveOutDay) -> List<Text>? {
   found = tenants_in(rows.read(model.file_of(days, entries)), move_out_day) catch _ { return none }
   var paid = List<Text>()
   for tenant in found {
@@ -375,10 +288,10 @@ test "a rent change never alters which days anyone pays for, whatever else happe
   days = copy model.days_around(2024)[..3]
   move_out_day = each(MoveOutDay.all)
   for entries in busy_days(possible_mornings()[each(0..4)], 4) {
-    expected = days_paid(days, entries, move_out_day)
+    expected = days_paid_by_stays(days, entries, move_out_day)
     for changed in with_a_rent_change(entries) {
       file = model.file_of(days, changed)  // This is compared so that a failure shows it.
-      expect (file, days_paid(days, changed, move_out_day)) == (file, expected)
+      expect (file, days_paid_by_stays(days, changed, move_out_day)) == (file, expected)
     }
   }
 }

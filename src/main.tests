@@ -138,7 +138,12 @@ fn command_for(move_out_day: MoveOutDay) -> Str {
 }
 
 // `through` is a position among the model's days.
-fn expect_as_model(year: Year, entries: [Entry], through: Int?, move_out_day: MoveOutDay) {
+fn expect_statement_as_model(
+  year: Year,
+  entries: [Entry],
+  through: Int?,
+  move_out_day: MoveOutDay,
+) {
   days = model.days_around(year)
   option = through.map(at => " --through {days[at].text}") else ""
   ran = run_command("{command_for(move_out_day)}{option}", input: model.file_of(days, entries))
@@ -176,8 +181,8 @@ test "a business's whole statement matches the model" (year: Year, steps: Steps,
   expect model.accounts_of(model.days_around(year), entries, false) succeeds
   with_tool(() => {
     for move_out_day in MoveOutDay.all {
-      expect_as_model(year, entries, none, move_out_day)
-      expect_as_model(year, entries, through, move_out_day)
+      expect_statement_as_model(year, entries, none, move_out_day)
+      expect_statement_as_model(year, entries, through, move_out_day)
     }
   })
 }
@@ -193,7 +198,9 @@ test "a slip in any row is refused or billed as the model has it" (
     for at in 0..entries.size {
       var slipped = copy entries
       histories.make_slip(edit slipped, at, slip)
-      for move_out_day in MoveOutDay.all { expect_as_model(year, slipped, through, move_out_day) }
+      for move_out_day in MoveOutDay.all {
+        expect_statement_as_model(year, slipped, through, move_out_day)
+      }
     }
   })
 }
@@ -903,7 +910,7 @@ test "the help gives --bill-move-out-day" with scenarios {
 }
 
 // How many times the printed rows have each tenant pay for each unit on each day, if not 0.
-fn days_paid(
+fn times_charged(
   days: [ModelDay],
   input: Str,
   move_out_day: MoveOutDay,
@@ -937,7 +944,7 @@ test "the option only adds move-out days, and each unit that's moved out of is p
     .filter(entry => entry.kind == :move_out)
     .map(entry => (entry.tenant.lower_ascii(), entry.unit.lower_ascii(), entry.day))
   with_tool(() => {
-    (before, after) = (days_paid(days, input, :free), days_paid(days, input, :billable))
+    (before, after) = (times_charged(days, input, :free), times_charged(days, input, :billable))
     expect before.all((key, times) => after.get(key) == times)
     expect after.all((key, times) => times == 1 and (before.has(key) or move_outs.has(key)))
 
@@ -970,7 +977,7 @@ test "the stated choice accounts for each move-out day, billed or free" (year: Y
     expect stated_choice(run_command(run, input: input).stdout) == choice
     expect stated_choice(run_command("{run} --csv", input: input).stderr) == choice
 
-    (held, paid) = (days_paid(days, input, :free), days_paid(days, input, move_out_day))
+    (held, paid) = (times_charged(days, input, :free), times_charged(days, input, move_out_day))
     for at, entry in entries {
       if entry.kind != :move_out { continue }
       key = (entry.tenant.lower_ascii(), entry.unit.lower_ascii(), entry.day)
