@@ -4,12 +4,19 @@ import server/scenarios { CommandResult, run_command, start_command }
 import ./helpers { header }
 import ./histories { Slip, Steps }
 import ./model { Account, Entry, ModelDay, Year }
+import ./printed { csv_header, example_statement, run_page, statement_page }
 
 const example: [u8] = embed "../examples/tenants.csv"
-const example_statement: [u8] = embed "../examples/tenants.txt"
 
 fn with_tool(scene: fn()) {
   scenarios.run(main, autostart: false, files: [("in", example.utf8_lossy())], scene)
+}
+
+// Expects the command to work, and to print just this.
+fn expect_output(arguments: Str, stdout: Str, input: Str = "") {
+  with_tool(() => {
+    expect run_command(arguments, input: input) == CommandResult { stdout }
+  })
 }
 
 fn refusal(exit_code: u8, message: Str) -> CommandResult {
@@ -125,10 +132,10 @@ test "damaged input is billed or refused, and never hangs or panics" (
   if new_byte is some(byte) { input[index] = byte } else { input.truncate(index) }
   _ = tasks.isolated(limits: tasks.Limits { cpu: :total(5s), memory: 1 << 28 }, () => {
     tenants = ledger.tenants_in(rows.read(input), :free) catch rows.Mistake(_) { return 0 }
-    var printed = 0
+    var size = 0
     through = helpers.day("2024-12-31")
-    statement.write(Selection(tenants, none), through, :free, piece => printed += piece.size)
-    printed
+    statement.write(Selection(tenants, none), through, :free, piece => size += piece.size)
+    size
   })
 }
 
@@ -166,10 +173,7 @@ fn expect_statement_as_model(
 // Expects the command to have worked. Returns its lines below the choices, with single spaces.
 fn body_of(ran: CommandResult) -> List<Text> {
   expect ran.exit_code == 0 and ran.stderr == ""
-  lines = ran.stdout.lines().map(line => line.words().list().join(" "))
-  last_choice = lines.find_where(line => line.starts_with("Move-outs:")) else panic("no choices")
-  gap = lines[last_choice..].find_where(line => line.is_empty()) else panic("only choices")
-  copy lines[last_choice + gap + 1..]
+  printed.body_lines(ran.stdout)
 }
 
 // From before a history's first period until after its last row.
@@ -205,12 +209,6 @@ test "a slip in any row is refused or billed as the model has it" (
   })
 }
 
-// What is printed under this first line. The choices are those of the example's statement.
-fn page(first_line: Str, body: Str) -> Text {
-  choices = example_statement.utf8_lossy().split_text("\n\n").list()[1]
-  "{first_line}\n\n{choices}\n\n{body}\n"
-}
-
 test "a run has the lines between its dates, whenever their period began" with scenarios {
   body = """
     Ann Lee, anchor day 31
@@ -224,10 +222,8 @@ test "a run has the lines between its dates, whenever their period began" with s
     Total for this run: 182.76
     Billed through 2024-02-29: 282.76
     """
-  with_tool(() => {
-    expect run_command("in --from 2024-02-01 --through 2024-02-29")
-      == CommandResult { stdout: page("Charges and credits dated 2024-02-01 to 2024-02-29", body) }
-  })
+  expected = run_page("2024-02-01", "2024-02-29", body)
+  expect_output("in --from 2024-02-01 --through 2024-02-29", expected)
 }
 
 test "a run of one day shows 0.00 and -0.05, and counts a tenant who is left out" with scenarios {
@@ -254,10 +250,8 @@ test "a run of one day shows 0.00 and -0.05, and counts a tenant who is left out
     Total for this run: -0.05
     Billed through 2024-04-30: 51.45
     """
-  with_tool(() => {
-    expect run_command("- --from 2024-04-30 --through 2024-04-30", input: input)
-      == CommandResult { stdout: page("Charges and credits dated 2024-04-30 to 2024-04-30", body) }
-  })
+  expected = run_page("2024-04-30", "2024-04-30", body)
+  expect_output("- --from 2024-04-30 --through 2024-04-30", expected, input: input)
 }
 
 test "a run with no lines still has its closing figures" with scenarios {
@@ -266,10 +260,8 @@ test "a run with no lines still has its closing figures" with scenarios {
     Total for this run: 0.00
     Billed through 2024-01-30: 0.00
     """
-  with_tool(() => {
-    expect run_command("in --from 0001-01-01 --through 2024-01-30")
-      == CommandResult { stdout: page("Charges and credits dated 0001-01-01 to 2024-01-30", body) }
-  })
+  expected = run_page("0001-01-01", "2024-01-30", body)
+  expect_output("in --from 0001-01-01 --through 2024-01-30", expected)
 }
 
 test "a run's figures are exact beyond the largest rent, on either side of zero" with scenarios {
@@ -290,8 +282,6 @@ test "a run's figures are exact beyond the largest rent, on either side of zero"
       ]
   })
 }
-
-const csv_header = "date,tenant,unit,item,period_start,period_end,days,period_days,rent,amount"
 
 test "--csv prints only a run's rows, and the rest goes to standard error" with scenarios {
   input = header + """
@@ -318,7 +308,7 @@ test "--csv prints only a run's rows, and the rest goes to standard error" with 
     expect run_command("- --from 2027-02-28 --through 2027-03-31 --csv", input: input)
       == CommandResult {
         stdout: "{csv_header}\n{csv_rows}\n",
-        stderr: page("Charges and credits dated 2027-02-28 to 2027-03-31", closing),
+        stderr: run_page("2027-02-28", "2027-03-31", closing),
       }
 
     expect run_command("in --from 2020-01-01 --through 2020-01-01 --csv").stdout == "{csv_header}\n"
@@ -366,11 +356,8 @@ test "--tenant limits a statement, which still goes to the file's latest date" w
 
     Total for Ann Lee: 342.76
     """
-  with_tool(() => {
-    expect run_command("in --tenant '{name}'") == CommandResult {
-      stdout: page("Rent for the billing periods that begin on or before 2024-04-16", body),
-    }
-  })
+  expected = statement_page("2024-04-16", body)
+  expect_output("in --tenant '{name}'", expected)
 }
 
 test "i, I, ı and İ are one letter in a tenant, a unit and --tenant, but í is another"
@@ -390,11 +377,8 @@ test "i, I, ı and İ are one letter in a tenant, a unit and --tenant, but í is
 
     Total for İpek Işık: 200.00
     """
-  with_tool(() => {
-    expect run_command("- --tenant 'IPEK IŞIK'", input: input) == CommandResult {
-      stdout: page("Rent for the billing periods that begin on or before 2027-04-21", body),
-    }
-  })
+  expected = statement_page("2027-04-21", body)
+  expect_output("- --tenant 'IPEK IŞIK'", expected, input: input)
 }
 
 test "a name in capitals is billed on the account that it already has" with scenarios {
@@ -414,11 +398,8 @@ test "a name in capitals is billed on the account that it already has" with scen
 
     Total for all tenants: 138.71
     """
-  with_tool(() => {
-    expect run_command("-", input: input) == CommandResult {
-      stdout: page("Rent for the billing periods that begin on or before 2024-01-20", body),
-    }
-  })
+  expected = statement_page("2024-01-20", body)
+  expect_output("-", expected, input: input)
 }
 
 test "--tenant limits a run and all three of its figures" with scenarios {
@@ -429,7 +410,7 @@ test "--tenant limits a run and all three of its figures" with scenarios {
     """
   with_tool(() => {
     options = "in --from 2024-04-02 --through 2024-04-15 --tenant 'Bo Diaz'"
-    expected = page("Charges and credits dated 2024-04-02 to 2024-04-15", body)
+    expected = run_page("2024-04-02", "2024-04-15", body)
     expect run_command(options) == CommandResult { stdout: expected }
     expect run_command("{options} --csv")
       == CommandResult { stdout: "{csv_header}\n", stderr: expected }
@@ -529,12 +510,11 @@ fn table_lines(body: [Text]) -> List<Text> {
   found
 }
 
-// The same, for a run's CSV. No name here needs quotes.
+// The same, for a run's CSV.
 fn csv_lines(csv: Str) -> List<Text> {
-  csv.lines()[1..].map(row => {
-    [date, tenant, unit, item, _, _, days, length, rent, amount] =
-      row.split(',').list() else panic("a row has ten cells")
-    "{tenant} {item} {unit} {date} {days}/{length} {rent} {amount}"
+  printed.csv_rows(csv).map(row => {
+    share = "{row.days}/{row.period_days} {row.rent}"
+    "{row.tenant} {row.item} {row.unit} {row.date} {share} {row.amount}"
   })
 }
 
@@ -597,15 +577,6 @@ test "rows dated after a run's last day change nothing that it prints" (
   })
 }
 
-// What is printed under this first line with --bill-move-out-day.
-fn billable_page(first_line: Str, body: Str) -> Text {
-  page(first_line, body).replace(
-    "Move-outs: The move-out day is not billable. The move-in day is.",
-    "Move-outs: The move-out day is billable. So is the move-in day. But a move-out day is free if\n"
-      + "           another stay pays for the unit that day, or if the move-out is part of a rent change.",
-  )
-}
-
 test "--bill-move-out-day credits a move-out from the next day, but not a transfer" with scenarios {
   input = header + """
     2024-01-31,Ann Lee,move-in,A1,,100.00,
@@ -628,14 +599,8 @@ test "--bill-move-out-day credits a move-out from the next day, but not a transf
 
     Total for all tenants: 347.76
     """
-  with_tool(() => {
-    expect run_command("- --bill-move-out-day", input: input) == CommandResult {
-      stdout: billable_page(
-        "Rent for the billing periods that begin on or before 2024-04-12",
-        body,
-      ),
-    }
-  })
+  expected = statement_page("2024-04-12", body, :billable)
+  expect_output("- --bill-move-out-day", expected, input: input)
 }
 
 test "--bill-move-out-day gives no credit on a period's last day" with scenarios {
@@ -652,15 +617,8 @@ test "--bill-move-out-day gives no credit on a period's last day" with scenarios
 
     Total for all tenants: 79.99
     """
-  with_tool(() => {
-    expect run_command("- --bill-move-out-day --through 2027-03-31", input: input)
-      == CommandResult {
-        stdout: billable_page(
-          "Rent for the billing periods that begin on or before 2027-03-31",
-          body,
-        ),
-      }
-  })
+  expected = statement_page("2027-03-31", body, :billable)
+  expect_output("- --bill-move-out-day --through 2027-03-31", expected, input: input)
 }
 
 test "--bill-move-out-day charges the rent for a move-out on a billing day" with scenarios {
@@ -680,14 +638,8 @@ test "--bill-move-out-day charges the rent for a move-out on a billing day" with
 
     Total for all tenants: 82.57
     """
-  with_tool(() => {
-    expect run_command("- --bill-move-out-day", input: input) == CommandResult {
-      stdout: billable_page(
-        "Rent for the billing periods that begin on or before 2027-02-28",
-        body,
-      ),
-    }
-  })
+  expected = statement_page("2027-02-28", body, :billable)
+  expect_output("- --bill-move-out-day", expected, input: input)
 }
 
 test "without the option, a move-out on a billing day is charged nothing" with scenarios {
@@ -704,11 +656,8 @@ test "without the option, a move-out on a billing day is charged nothing" with s
 
     Total for all tenants: 79.99
     """
-  with_tool(() => {
-    expect run_command("-", input: input) == CommandResult {
-      stdout: page("Rent for the billing periods that begin on or before 2027-02-28", body),
-    }
-  })
+  expected = statement_page("2027-02-28", body)
+  expect_output("-", expected, input: input)
 }
 
 test "--bill-move-out-day charges one day for moving in and out on it" with scenarios {
@@ -726,14 +675,8 @@ test "--bill-move-out-day charges one day for moving in and out on it" with scen
 
     Total for all tenants: 3.00
     """
-  with_tool(() => {
-    expect run_command("- --bill-move-out-day", input: input) == CommandResult {
-      stdout: billable_page(
-        "Rent for the billing periods that begin on or before 2027-04-10",
-        body,
-      ),
-    }
-  })
+  expected = statement_page("2027-04-10", body, :billable)
+  expect_output("- --bill-move-out-day", expected, input: input)
 }
 
 const two_move_outs = header + """
@@ -755,18 +698,16 @@ test "a run that ends on a billed move-out day doesn't have its credit" with sce
     Total for this run: 79.99
     Billed through 2024-04-12: 543.71
     """
-  with_tool(() => {
-    expect run_command(
-      "- --bill-move-out-day --from 2024-04-01 --through 2024-04-12",
-      input: two_move_outs,
-    )
-      == CommandResult {
-        stdout: billable_page("Charges and credits dated 2024-04-01 to 2024-04-12", body),
-      }
-  })
+  expected = run_page("2024-04-01", "2024-04-12", body, :billable)
+  expect_output(
+    "- --bill-move-out-day --from 2024-04-01 --through 2024-04-12",
+    expected,
+    input: two_move_outs,
+  )
 }
 
-test "the next run has that credit, and --csv states the choice" with scenarios {
+test "a run that begins the day after a billed move-out has its credit, and --csv states the choice"
+    with scenarios {
   csv_row = "2024-04-13,Ann Lee,B2,Move-out credit,2024-03-31,2024-04-29,17,30,150.00,-85.00"
   closing = """
     Billed before 2024-04-13: 543.71
@@ -777,7 +718,7 @@ test "the next run has that credit, and --csv states the choice" with scenarios 
     options = "--bill-move-out-day --from 2024-04-13 --through 2024-05-31 --csv"
     expect run_command("- {options}", input: two_move_outs) == CommandResult {
       stdout: "{csv_header}\n{csv_row}\n",
-      stderr: billable_page("Charges and credits dated 2024-04-13 to 2024-05-31", closing),
+      stderr: run_page("2024-04-13", "2024-05-31", closing, :billable),
     }
   })
 }
@@ -793,15 +734,12 @@ test "--bill-move-out-day works with --tenant" with scenarios {
     Total for this run: 79.99
     Billed through 2024-05-31: 110.95
     """
-  with_tool(() => {
-    expect run_command(
-      "- --tenant 'bo diaz' --bill-move-out-day --from 2024-04-01 --through 2024-05-31",
-      input: two_move_outs,
-    )
-      == CommandResult {
-        stdout: billable_page("Charges and credits dated 2024-04-01 to 2024-05-31", body),
-      }
-  })
+  expected = run_page("2024-04-01", "2024-05-31", body, :billable)
+  expect_output(
+    "- --tenant 'bo diaz' --bill-move-out-day --from 2024-04-01 --through 2024-05-31",
+    expected,
+    input: two_move_outs,
+  )
 }
 
 test "a unit that's let again on its move-out day is billed once, even under --tenant"
@@ -838,14 +776,8 @@ test "a rent change and a transfer on one day bill only the new unit" with scena
 
     Total for all tenants: 220.00
     """
-  with_tool(() => {
-    expect run_command("- --bill-move-out-day", input: input) == CommandResult {
-      stdout: billable_page(
-        "Rent for the billing periods that begin on or before 2024-02-01",
-        body,
-      ),
-    }
-  })
+  expected = statement_page("2024-02-01", body, :billable)
+  expect_output("- --bill-move-out-day", expected, input: input)
 }
 
 test "a rent change is passed over in choosing the last row to move out" with scenarios {
@@ -893,14 +825,8 @@ test "a tenant whose move-out day is free is told why it can be" with scenarios 
 
     Total for Ann: 90.00
     """
-  with_tool(() => {
-    expect run_command("- --bill-move-out-day --tenant Ann", input: input) == CommandResult {
-      stdout: billable_page(
-        "Rent for the billing periods that begin on or before 2027-01-10",
-        body,
-      ),
-    }
-  })
+  expected = statement_page("2027-01-10", body, :billable)
+  expect_output("- --bill-move-out-day --tenant Ann", expected, input: input)
 }
 
 test "the help gives --bill-move-out-day" with scenarios {
@@ -920,11 +846,11 @@ fn times_charged(
   expect ran.exit_code == 0
 
   var paid = Map<(Text, Text, Int), Int>()
-  for row in ran.stdout.lower_ascii().lines()[1..] {
-    [date, tenant, unit, item, _, _, count, ..] = row.split(',').list() else panic("a short row")
-    first = days.find_where(each => each.text == date) else panic("the date is in the run")
-    for day in first..first + (count.to_int() else panic("the days are a number")) {
-      paid.get_or_insert((tenant, unit, day), 0) += if item.ends_with("charge") { 1 } else { -1 }
+  for row in printed.csv_rows(ran.stdout) {
+    first = days.find_where(each => each.text == row.date) else panic("the date is in the run")
+    times = if row.item.ends_with("charge") { 1 } else { -1 }
+    for day in first..first + (row.days.to_int() else panic("the days are a number")) {
+      paid.get_or_insert((row.tenant.lower_ascii(), row.unit.lower_ascii(), day), 0) += times
     }
   }
 
@@ -959,8 +885,8 @@ test "the option only adds move-out days, and each unit that's moved out of is p
 }
 
 // The words of the choice about move-outs, with single spaces.
-fn stated_choice(printed: Str) -> Text {
-  (_, some(rest)) = printed.cut_text("\nMove-outs:") else panic("no choices")
+fn stated_choice(output: Str) -> Text {
+  (_, some(rest)) = output.cut_text("\nMove-outs:") else panic("no choices")
   rest.cut_text("\n\n").0.words().list().join(" ")
 }
 
