@@ -1,6 +1,7 @@
 // Turns generated values into the rows of a small business. Rows drawn freely would nearly always
 // be refused, so a history starts out right, and slips are made in it afterwards.
-import ./model { Entry }
+import ./model { Account, Entry, ModelDay, Year }
+import ./stays { MoveOutDay }
 
 type Name = ann | bo | cy
 type Unit = a | b | c
@@ -27,7 +28,23 @@ pub data Step {
 
 pub type Steps = List<Step> where it.size <= 18
 
-pub fn entries_for(steps: [Step]) -> List<Entry> {
+// The rows of a file, and the model's calendar. A test names a day by its position among the days.
+pub data History { days: List<ModelDay>, entries: List<Entry> }
+
+pub fn History.new(year: Year, steps: [Step]) -> History {
+  History { days: model.days_around(year), entries: entries_for(steps) }
+}
+
+pub fn History.file(self) -> Text { model.file_of(@days, @entries) }
+
+pub fn History.date(self, day: Int) -> Text { @days[day].text }
+
+// Fails if the model refuses the rows.
+pub fn History.accounts(self, move_out_day: MoveOutDay) -> List<Account> {
+  model.accounts_of(@days, @entries, move_out_day is :billable)
+}
+
+fn entries_for(steps: [Step]) -> List<Entry> {
   var entries = List<Entry>(), holders = Map<Unit, Name>(), today = 90
   for step in steps {
     today += step.wait else 0
@@ -80,6 +97,14 @@ fn take_step(edit holders: Map<Unit, Name>, step: Step, day: Int) -> List<Entry>
   }
 }
 
+// A day on which something is likely to be billed, or the day before or after it.
+pub data Cut { row: u8, months_later: Int where 0 <= it <= 1, nudge: Int where -1 <= it <= 1 }
+pub type Cuts = List<Cut> where it.size <= 6
+
+pub fn Cut.day_in(self, history: History) -> Int {
+  history.entries[Int(@row) % history.entries.size].day + 30 * @months_later + @nudge
+}
+
 // What a clerk might get wrong in one row. Some slips leave a file that can still be billed.
 pub type Slip =
   | omitted
@@ -90,7 +115,8 @@ pub type Slip =
   | wrong_destination(Unit)
   | wrong_anchor(AnchorDay)
 
-pub fn make_slip(edit entries: List<Entry>, at: Size, slip: Slip) {
+pub fn History.with_slip(self, at: Size, slip: Slip) -> History {
+  var entries = copy @entries
   match slip {
     :omitted => entries.remove(at)
     :repeated => entries.push(entries[at])
@@ -100,4 +126,6 @@ pub fn make_slip(edit entries: List<Entry>, at: Size, slip: Slip) {
     :wrong_destination(unit) => entries[at].to_unit = unit.name.upper_ascii()
     :wrong_anchor(day) => entries[at].anchor = day
   }
+
+  History { days: @days, entries }
 }

@@ -2,8 +2,8 @@
 import tasks
 import server/scenarios { CommandResult, run_command, start_command }
 import ./helpers { header }
-import ./histories { Slip, Steps }
-import ./model { Account, Entry, ModelDay, Year }
+import ./histories { Cut, Cuts, History, Slip, Steps }
+import ./model { Account, Year }
 import ./printed { csv_header, example_statement, run_page, statement_page }
 
 const example: [u8] = embed "../examples/tenants.csv"
@@ -139,35 +139,38 @@ test "damaged input is billed or refused, and never hangs or panics" (
   })
 }
 
-// The start of a command that reads standard input.
-fn command_for(move_out_day: MoveOutDay) -> Str {
-  if move_out_day is :billable { "- --bill-move-out-day" } else { "-" }
+// Plays the scene on the history that the steps make, unless it has no rows.
+fn with_history(year: Year, steps: Steps, scene: fn(History)) {
+  history = History(year, steps)
+  if not history.entries.is_empty() { with_tool(() => scene(history)) }
 }
 
-// `through` is a position among the model's days.
-fn expect_statement_as_model(
-  year: Year,
-  entries: [Entry],
-  through: Int?,
-  move_out_day: MoveOutDay,
-) {
-  days = model.days_around(year)
-  option = through.map(at => " --through {days[at].text}") else ""
-  ran = run_command("{command_for(move_out_day)}{option}", input: model.file_of(days, entries))
-  latest = entries.map(entry => entry.day).max() else {
+// Runs the command with the history's file as its standard input.
+fn run_on(history: History, move_out_day: MoveOutDay, options: Str = "") -> CommandResult {
+  flag = if move_out_day is :billable { "--bill-move-out-day" } else { "" }
+  run_command("- {flag} {options}", input: history.file())
+}
+
+fn run_dates(history: History, from: Int, through: Int) -> Text {
+  "--from {history.date(from)} --through {history.date(through)}"
+}
+
+fn expect_statement_as_model(history: History, move_out_day: MoveOutDay, through: Int?) {
+  ran = run_on(history, move_out_day, through.map(day => "--through {history.date(day)}") else "")
+  latest = history.entries.map(entry => entry.day).max() else {
     expect ran == refusal(1, "line 1: there are no rows below the header")
     return
   }
 
-  accounts = model.accounts_of(days, entries, move_out_day is :billable) catch e {
+  accounts = history.accounts(move_out_day) catch e {
     expect e.messages.map(message => refusal(1, "line {e.line}: {message}")).has(ran)
     return
   }
 
   last = through else latest
-  expect body_of(ran) == model.statement_of(days, accounts, last)
+  expect body_of(ran) == model.statement_of(history.days, accounts, last)
   expect ran.stdout.lines()[0]
-    == "Rent for the billing periods that begin on or before {days[last].text}"
+    == "Rent for the billing periods that begin on or before {history.date(last)}"
 }
 
 // Expects the command to have worked. Returns its lines below the choices, with single spaces.
@@ -181,12 +184,12 @@ type Through = Int where 50 <= it <= 780
 
 test "a business's whole statement matches the model" (year: Year, steps: Steps, through: Through)
     with scenarios {
-  entries = histories.entries_for(steps)
-  expect model.accounts_of(model.days_around(year), entries, false) succeeds
+  history = History(year, steps)
+  expect history.accounts(:free) succeeds
   with_tool(() => {
     for move_out_day in MoveOutDay.all {
-      expect_statement_as_model(year, entries, none, move_out_day)
-      expect_statement_as_model(year, entries, through, move_out_day)
+      expect_statement_as_model(history, move_out_day, none)
+      expect_statement_as_model(history, move_out_day, through)
     }
   })
 }
@@ -197,13 +200,11 @@ test "a slip in any row is refused or billed as the model has it" (
   slip: Slip,
   through: Through?,
 ) with scenarios {
-  entries = histories.entries_for(steps)
-  with_tool(() => {
-    for at in 0..entries.size {
-      var slipped = copy entries
-      histories.make_slip(edit slipped, at, slip)
+  with_history(year, steps, history => {
+    for at in 0..history.entries.size {
+      slipped = history.with_slip(at, slip)
       for move_out_day in MoveOutDay.all {
-        expect_statement_as_model(year, slipped, through, move_out_day)
+        expect_statement_as_model(slipped, move_out_day, through)
       }
     }
   })
@@ -446,29 +447,23 @@ test "a mistake is refused whatever the dates or tenant, and ahead of an unknown
   })
 }
 
-// A day on which something is likely to be billed, or the day before or after it.
-data Cut { row: u8, months_later: Int where 0 <= it <= 1, nudge: Int where -1 <= it <= 1 }
-
-// Returns a position among the model's days.
-fn Cut.day_among(self, entries: [Entry]) -> Int {
-  entries[Int(@row) % entries.size].day + 30 * @months_later + @nudge
-}
-
+// `only` is the tenant to ask for, if any.
 fn expect_run_as_model(
-  days: [ModelDay],
-  input: Str,
-  start: Str,
-  accounts: [Account],
+  history: History,
+  move_out_day: MoveOutDay,
+  only: Account?,
   from: Int,
   through: Int,
 ) {
-  command = "{start} --from {days[from].text} --through {days[through].text}"
-  expected = model.run_of(days, accounts, from, through)
-  expect body_of(run_command(command, input: input)) == expected
+  accounts: List<Account> = if only is some(one) { [one] } else { history.accounts(move_out_day) }
+  for_one = only.map(one => " --tenant {one.name.upper_ascii()}") else ""
+  options = run_dates(history, from, through) + for_one
+  expected = model.run_of(history.days, accounts, from, through)
+  expect body_of(run_on(history, move_out_day, options)) == expected
 
-  ran = run_command("{command} --csv", input: input)
+  ran = run_on(history, move_out_day, "{options} --csv")
   expect ran.exit_code == 0
-  expect ran.stdout == "{csv_header}\n{model.csv_of(days, accounts, from, through)}"
+  expect ran.stdout == "{csv_header}\n{model.csv_of(history.days, accounts, from, through)}"
   expect ran.stderr.ends_with("\n\n{expected.last_items(3).join("\n")}\n")
 }
 
@@ -478,24 +473,16 @@ test "a run matches the model, as a table and as CSV, for everyone and for each 
   one: Cut,
   other: Cut,
 ) with scenarios {
-  (days, entries) = (model.days_around(year), histories.entries_for(steps))
-  if entries.is_empty() { return }
-  ends = [one.day_among(entries), other.day_among(entries)].sorted()
-  input = model.file_of(days, entries)
-  with_tool(() => {
+  with_history(year, steps, history => {
+    ends = [one.day_in(history), other.day_in(history)].sorted()
     for move_out_day in MoveOutDay.all {
-      start = command_for(move_out_day)
-      accounts = model.accounts_of(days, entries, move_out_day is :billable)
-      expect_run_as_model(days, input, start, accounts, ends[0], ends[1])
-      for account in accounts {
-        for_one = "{start} --tenant {account.name.upper_ascii()}"
-        expect_run_as_model(days, input, for_one, [account], ends[0], ends[1])
+      expect_run_as_model(history, move_out_day, none, ends[0], ends[1])
+      for account in history.accounts(move_out_day) {
+        expect_run_as_model(history, move_out_day, account, ends[0], ends[1])
       }
     }
   })
 }
-
-type Cuts = List<Cut> where it.size <= 6
 
 // The tenant, item, unit, date, days, rent and amount of each line of a statement or a run.
 fn table_lines(body: [Text]) -> List<Text> {
@@ -527,21 +514,18 @@ test "back-to-back runs have each of the statement's lines once, and their figur
   steps: Steps,
   cuts: Cuts,
 ) with scenarios {
-  (days, entries) = (model.days_around(year), histories.entries_for(steps))
-  if entries.is_empty() { return }
-  input = model.file_of(days, entries)
-  start = command_for(each(MoveOutDay.all))
+  move_out_day = each(MoveOutDay.all)
+  with_history(year, steps, history => {
+    // The last run ends after the last row, so that no line of the statement is dated later.
+    end = history.days.size - 1
+    last_days = Set.of(cuts.map(cut => cut.day_in(history)) + [end]).keys().sorted()
 
-  // The last run ends after the last row, so that no line of the statement is dated later.
-  end = days.size - 1
-  last_days = Set.of(cuts.map(cut => cut.day_among(entries)) + [end]).keys().sorted()
-  with_tool(() => {
     var posted = List<Text>(), billed = 0, from = 0
     for through in last_days {
-      command = "{start} --from {days[from].text} --through {days[through].text}"
-      body = body_of(run_command(command, input: input))
+      dates = run_dates(history, from, through)
+      body = body_of(run_on(history, move_out_day, dates))
       lines = table_lines(body)
-      expect csv_lines(run_command("{command} --csv", input: input).stdout) == lines
+      expect csv_lines(run_on(history, move_out_day, "{dates} --csv").stdout) == lines
 
       total = lines.sum(line => cents_at_end(line))
       expect body.last_items(3).map(line => cents_at_end(line)) == [billed, total, billed + total]
@@ -550,7 +534,7 @@ test "back-to-back runs have each of the statement's lines once, and their figur
       from = through + 1
     }
 
-    whole = body_of(run_command("{start} --through {days[end].text}", input: input))
+    whole = body_of(run_on(history, move_out_day, "--through {history.date(end)}"))
     expect posted.sorted() == table_lines(whole).sorted()
     expect billed == cents_at_end(whole[whole.size - 1])
   })
@@ -561,18 +545,16 @@ test "rows dated after a run's last day change nothing that it prints" (
   steps: Steps,
   length: u8,
 ) with scenarios {
-  (days, entries) = (model.days_around(year), histories.entries_for(steps))
-  first_day = entries.map(entry => entry.day).min() else return
-  start = command_for(each(MoveOutDay.all))
-  with_tool(() => {
-    // Each run ends on the eve of a row.
-    for next in Set.of(entries.map(entry => entry.day).filter(day => day > first_day)) {
-      from = max(0, next - 1 - Int(length))
-      command = "{start} --from {days[from].text} --through {days[next - 1].text}"
-      so_far =
-        run_command(command, input: model.file_of(days, entries.filter(entry => entry.day < next)))
+  move_out_day = each(MoveOutDay.all)
+  with_history(year, steps, history => {
+    // Each run ends on the eve of a row, other than the first day's.
+    row_days = Set.of(history.entries.map(entry => entry.day)).keys().sorted()
+    for next in row_days[1..] {
+      dates = run_dates(history, max(0, next - 1 - Int(length)), next - 1)
+      earlier = History { ..history, entries: history.entries.filter(entry => entry.day < next) }
+      so_far = run_on(earlier, move_out_day, dates)
       expect so_far.exit_code == 0
-      expect run_command(command, input: model.file_of(days, entries)) == so_far
+      expect run_on(history, move_out_day, dates) == so_far
     }
   })
 }
@@ -836,18 +818,14 @@ test "the help gives --bill-move-out-day" with scenarios {
 }
 
 // How many times the printed rows have each tenant pay for each unit on each day, if not 0.
-fn times_charged(
-  days: [ModelDay],
-  input: Str,
-  move_out_day: MoveOutDay,
-) -> Map<(Text, Text, Int), Int> {
-  dates = "--from {days[0].text} --through {days[days.size - 1].text}"
-  ran = run_command("{command_for(move_out_day)} {dates} --csv", input: input)
+fn times_charged(history: History, move_out_day: MoveOutDay) -> Map<(Text, Text, Int), Int> {
+  ran = run_on(history, move_out_day, "{run_dates(history, 0, history.days.size - 1)} --csv")
   expect ran.exit_code == 0
 
   var paid = Map<(Text, Text, Int), Int>()
   for row in printed.csv_rows(ran.stdout) {
-    first = days.find_where(each => each.text == row.date) else panic("the date is in the run")
+    first =
+      history.days.find_where(each => each.text == row.date) else panic("the date is in the run")
     times = if row.item.ends_with("charge") { 1 } else { -1 }
     for day in first..first + (row.days.to_int() else panic("the days are a number")) {
       paid.get_or_insert((row.tenant.lower_ascii(), row.unit.lower_ascii(), day), 0) += times
@@ -863,14 +841,12 @@ test "the option only adds move-out days, and each unit that's moved out of is p
   year: Year,
   steps: Steps,
 ) with scenarios {
-  (days, entries) = (model.days_around(year), histories.entries_for(steps))
-  if entries.is_empty() { return }
-  input = model.file_of(days, entries)
-  move_outs = entries
-    .filter(entry => entry.kind == :move_out)
-    .map(entry => (entry.tenant.lower_ascii(), entry.unit.lower_ascii(), entry.day))
-  with_tool(() => {
-    (before, after) = (times_charged(days, input, :free), times_charged(days, input, :billable))
+  with_history(year, steps, history => {
+    entries = history.entries
+    move_outs = entries
+      .filter(entry => entry.kind == :move_out)
+      .map(entry => (entry.tenant.lower_ascii(), entry.unit.lower_ascii(), entry.day))
+    (before, after) = (times_charged(history, :free), times_charged(history, :billable))
     expect before.all((key, times) => after.get(key) == times)
     expect after.all((key, times) => times == 1 and (before.has(key) or move_outs.has(key)))
 
@@ -892,18 +868,15 @@ fn stated_choice(output: Str) -> Text {
 
 test "the stated choice accounts for each move-out day, billed or free" (year: Year, steps: Steps)
     with scenarios {
-  (days, entries) = (model.days_around(year), histories.entries_for(steps))
-  if entries.is_empty() { return }
-  input = model.file_of(days, entries)
   move_out_day = each(MoveOutDay.all)
-  with_tool(() => {
-    start = command_for(move_out_day)
-    run = "{start} --from {days[0].text} --through {days[0].text}"
-    choice = stated_choice(run_command(start, input: input).stdout)
-    expect stated_choice(run_command(run, input: input).stdout) == choice
-    expect stated_choice(run_command("{run} --csv", input: input).stderr) == choice
+  with_history(year, steps, history => {
+    dates = run_dates(history, 0, 0)
+    choice = stated_choice(run_on(history, move_out_day).stdout)
+    expect stated_choice(run_on(history, move_out_day, dates).stdout) == choice
+    expect stated_choice(run_on(history, move_out_day, "{dates} --csv").stderr) == choice
 
-    (held, paid) = (times_charged(days, input, :free), times_charged(days, input, move_out_day))
+    entries = history.entries
+    (held, paid) = (times_charged(history, :free), times_charged(history, move_out_day))
     for at, entry in entries {
       if entry.kind != :move_out { continue }
       key = (entry.tenant.lower_ascii(), entry.unit.lower_ascii(), entry.day)
