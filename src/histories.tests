@@ -35,6 +35,11 @@ pub fn History.new(year: Year, steps: [Step]) -> History {
   History { days: model.days_around(year), entries: entries_for(steps) }
 }
 
+// With every step taken by one tenant, their bills have many more lines.
+pub fn History.of_one_tenant(year: Year, steps: [Step]) -> History {
+  History(year, steps.map(step => Step { ..step, tenant: :ann }))
+}
+
 pub fn History.file(self) -> Text { model.file_of(@days, @entries) }
 
 pub fn History.date(self, day: Int) -> Text { @days[day].text }

@@ -32,19 +32,19 @@ pub data Holding {
   went_by: Text = "",
 }
 
-pub fn dollars(cents: Int) -> Text {
+fn dollars(cents: Int) -> Text {
   "{if cents < 0 { "-" } else { "" }}{cents.abs() / 100}.{(cents.abs() % 100).zero_pad(2)}"
 }
 
 // A charge or a credit. `day`, `start` and `end` are positions among the days, and `end` is the day
 // after its period.
-pub data Posting { item: Text, unit: Text, day: Int, start: Int, end: Int, rent: Int, cents: Int }
+data Posting { item: Text, unit: Text, day: Int, start: Int, end: Int, rent: Int, cents: Int }
 
 // One tenant's table below its headings, with single spaces between words, its total, and the
 // charges and credits in it.
-pub data Table { lines: List<Text>, cents: Int, postings: List<Posting> }
+data Table { lines: List<Text>, cents: Int, postings: List<Posting> }
 
-pub fn model_table(days: [ModelDay], anchor: Int, holdings: [Holding], through: Int) -> Table {
+fn model_table(days: [ModelDay], anchor: Int, holdings: [Holding], through: Int) -> Table {
   var due_days = List<Int>(), table_lines = List<Text>(), tenant_total = 0
   var postings = List<Posting>()
   for at, each in days {
