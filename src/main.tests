@@ -2,24 +2,24 @@
 import tasks
 import server/scenarios { CommandResult, run_command, start_command }
 import ./helpers { header }
-import ./histories { Cut, Cuts, History, Slip, Steps }
-import ./model { Account, Year }
+import ./histories { History, Steps }
+import ./model { Year }
 import ./printed { csv_header, example_statement, run_page, statement_page }
 
-const example: [u8] = embed "../examples/tenants.csv"
+pub const example: [u8] = embed "../examples/tenants.csv"
 
-fn with_tool(scene: fn()) {
+pub fn with_tool(scene: fn()) {
   scenarios.run(main, autostart: false, files: [("in", example.utf8_lossy())], scene)
 }
 
 // Expects the command to work, and to print just this.
-fn expect_output(arguments: Str, stdout: Str, input: Str = "") {
+pub fn expect_output(arguments: Str, stdout: Str, input: Str = "") {
   with_tool(() => {
     expect run_command(arguments, input: input) == CommandResult { stdout }
   })
 }
 
-fn refusal(exit_code: u8, message: Str) -> CommandResult {
+pub fn refusal(exit_code: u8, message: Str) -> CommandResult {
   CommandResult { exit_code, stderr: "prorate: {message}\n" }
 }
 
@@ -140,74 +140,25 @@ test "damaged input is billed or refused, and never hangs or panics" (
 }
 
 // Plays the scene on the history that the steps make, unless it has no rows.
-fn with_history(year: Year, steps: Steps, scene: fn(History)) {
+pub fn with_history(year: Year, steps: Steps, scene: fn(History)) {
   history = History(year, steps)
   if not history.entries.is_empty() { with_tool(() => scene(history)) }
 }
 
 // Runs the command with the history's file as its standard input.
-fn run_on(history: History, move_out_day: MoveOutDay, options: Str = "") -> CommandResult {
+pub fn run_on(history: History, move_out_day: MoveOutDay, options: Str = "") -> CommandResult {
   flag = if move_out_day is :billable { "--bill-move-out-day" } else { "" }
   run_command("- {flag} {options}", input: history.file())
 }
 
-fn run_dates(history: History, from: Int, through: Int) -> Text {
+pub fn run_dates(history: History, from: Int, through: Int) -> Text {
   "--from {history.date(from)} --through {history.date(through)}"
 }
 
-fn expect_statement_as_model(history: History, move_out_day: MoveOutDay, through: Int?) {
-  ran = run_on(history, move_out_day, through.map(day => "--through {history.date(day)}") else "")
-  latest = history.entries.map(entry => entry.day).max() else {
-    expect ran == refusal(1, "line 1: there are no rows below the header")
-    return
-  }
-
-  accounts = history.accounts(move_out_day) catch e {
-    expect e.messages.map(message => refusal(1, "line {e.line}: {message}")).has(ran)
-    return
-  }
-
-  last = through else latest
-  expect body_of(ran) == model.statement_of(history.days, accounts, last)
-  expect ran.stdout.lines()[0]
-    == "Rent for the billing periods that begin on or before {history.date(last)}"
-}
-
 // Expects the command to have worked. Returns its lines below the choices, with single spaces.
-fn body_of(ran: CommandResult) -> List<Text> {
+pub fn body_of(ran: CommandResult) -> List<Text> {
   expect ran.exit_code == 0 and ran.stderr == ""
   printed.body_lines(ran.stdout)
-}
-
-// From before a history's first period until after its last row.
-type Through = Int where 50 <= it <= 780
-
-test "a business's whole statement matches the model" (year: Year, steps: Steps, through: Through)
-    with scenarios {
-  history = History(year, steps)
-  expect history.accounts(:free) succeeds
-  with_tool(() => {
-    for move_out_day in MoveOutDay.all {
-      expect_statement_as_model(history, move_out_day, none)
-      expect_statement_as_model(history, move_out_day, through)
-    }
-  })
-}
-
-test "a slip in any row is refused or billed as the model has it" (
-  year: Year,
-  steps: Steps,
-  slip: Slip,
-  through: Through?,
-) with scenarios {
-  with_history(year, steps, history => {
-    for at in 0..history.entries.size {
-      slipped = history.with_slip(at, slip)
-      for move_out_day in MoveOutDay.all {
-        expect_statement_as_model(slipped, move_out_day, through)
-      }
-    }
-  })
 }
 
 test "a run has the lines between its dates, whenever their period began" with scenarios {
@@ -443,118 +394,6 @@ test "a mistake is refused whatever the dates or tenant, and ahead of an unknown
     for more in ["", "--csv --tenant 'Ann Lee'", "--tenant Nobody"] {
       expect run_command("- --from 2024-02-01 --through 2024-02-29 {more}", input: input)
         == refusal(1, "line 7: Bo Diaz isn't in unit C3 on 2024-09-01")
-    }
-  })
-}
-
-// `only` is the tenant to ask for, if any.
-fn expect_run_as_model(
-  history: History,
-  move_out_day: MoveOutDay,
-  only: Account?,
-  from: Int,
-  through: Int,
-) {
-  accounts: List<Account> = if only is some(one) { [one] } else { history.accounts(move_out_day) }
-  for_one = only.map(one => " --tenant {one.name.upper_ascii()}") else ""
-  options = run_dates(history, from, through) + for_one
-  expected = model.run_of(history.days, accounts, from, through)
-  expect body_of(run_on(history, move_out_day, options)) == expected
-
-  ran = run_on(history, move_out_day, "{options} --csv")
-  expect ran.exit_code == 0
-  expect ran.stdout == "{csv_header}\n{model.csv_of(history.days, accounts, from, through)}"
-  expect ran.stderr.ends_with("\n\n{expected.last_items(3).join("\n")}\n")
-}
-
-test "a run matches the model, as a table and as CSV, for everyone and for each tenant" (
-  year: Year,
-  steps: Steps,
-  one: Cut,
-  other: Cut,
-) with scenarios {
-  with_history(year, steps, history => {
-    ends = [one.day_in(history), other.day_in(history)].sorted()
-    for move_out_day in MoveOutDay.all {
-      expect_run_as_model(history, move_out_day, none, ends[0], ends[1])
-      for account in history.accounts(move_out_day) {
-        expect_run_as_model(history, move_out_day, account, ends[0], ends[1])
-      }
-    }
-  })
-}
-
-// The tenant, item, unit, date, days, rent and amount of each line of a statement or a run.
-fn table_lines(body: [Text]) -> List<Text> {
-  var tenant = "", found = List<Text>()
-  for line in body {
-    if line.cut_text(", anchor day ") is (name, some(_)) { tenant = name }
-    if line.contains(" charge ") or line.contains(" credit ") {
-      found.push("{tenant} {line.words().list().last_items(7).join(" ")}")
-    }
-  }
-
-  found
-}
-
-// The same, for a run's CSV.
-fn csv_lines(csv: Str) -> List<Text> {
-  printed.csv_rows(csv).map(row => {
-    share = "{row.days}/{row.period_days} {row.rent}"
-    "{row.tenant} {row.item} {row.unit} {row.date} {share} {row.amount}"
-  })
-}
-
-fn cents_at_end(line: Str) -> Int {
-  line.words().last()?.replace(".", "").to_int() else panic("the line ends with an amount")
-}
-
-test "back-to-back runs have each of the statement's lines once, and their figures join up" (
-  year: Year,
-  steps: Steps,
-  cuts: Cuts,
-) with scenarios {
-  move_out_day = each(MoveOutDay.all)
-  with_history(year, steps, history => {
-    // The last run ends after the last row, so that no line of the statement is dated later.
-    end = history.days.size - 1
-    last_days = Set.of(cuts.map(cut => cut.day_in(history)) + [end]).keys().sorted()
-
-    var posted = List<Text>(), billed = 0, from = 0
-    for through in last_days {
-      dates = run_dates(history, from, through)
-      body = body_of(run_on(history, move_out_day, dates))
-      lines = table_lines(body)
-      expect csv_lines(run_on(history, move_out_day, "{dates} --csv").stdout) == lines
-
-      total = lines.sum(line => cents_at_end(line))
-      expect body.last_items(3).map(line => cents_at_end(line)) == [billed, total, billed + total]
-      posted.extend(lines)
-      billed += total
-      from = through + 1
-    }
-
-    whole = body_of(run_on(history, move_out_day, "--through {history.date(end)}"))
-    expect posted.sorted() == table_lines(whole).sorted()
-    expect billed == cents_at_end(whole[whole.size - 1])
-  })
-}
-
-test "rows dated after a run's last day change nothing that it prints" (
-  year: Year,
-  steps: Steps,
-  length: u8,
-) with scenarios {
-  move_out_day = each(MoveOutDay.all)
-  with_history(year, steps, history => {
-    // Each run ends on the eve of a row, other than the first day's.
-    row_days = Set.of(history.entries.map(entry => entry.day)).keys().sorted()
-    for next in row_days[1..] {
-      dates = run_dates(history, max(0, next - 1 - Int(length)), next - 1)
-      earlier = History { ..history, entries: history.entries.filter(entry => entry.day < next) }
-      so_far = run_on(earlier, move_out_day, dates)
-      expect so_far.exit_code == 0
-      expect run_on(history, move_out_day, dates) == so_far
     }
   })
 }
@@ -814,82 +653,5 @@ test "a tenant whose move-out day is free is told why it can be" with scenarios 
 test "the help gives --bill-move-out-day" with scenarios {
   with_tool(() => {
     expect run_command("--help").stdout.contains("\n  --bill-move-out-day ")
-  })
-}
-
-// How many times the printed rows have each tenant pay for each unit on each day, if not 0.
-fn times_charged(history: History, move_out_day: MoveOutDay) -> Map<(Text, Text, Int), Int> {
-  ran = run_on(history, move_out_day, "{run_dates(history, 0, history.days.size - 1)} --csv")
-  expect ran.exit_code == 0
-
-  var paid = Map<(Text, Text, Int), Int>()
-  for row in printed.csv_rows(ran.stdout) {
-    first =
-      history.days.find_where(each => each.text == row.date) else panic("the date is in the run")
-    times = if row.item.ends_with("charge") { 1 } else { -1 }
-    for day in first..first + (row.days.to_int() else panic("the days are a number")) {
-      paid.get_or_insert((row.tenant.lower_ascii(), row.unit.lower_ascii(), day), 0) += times
-    }
-  }
-
-  paid.retain((_, times) => times != 0)
-  paid
-}
-
-// This reads only the file and what is printed, and doesn't ask the model who should pay.
-test "the option only adds move-out days, and each unit that's moved out of is paid for once" (
-  year: Year,
-  steps: Steps,
-) with scenarios {
-  with_history(year, steps, history => {
-    entries = history.entries
-    move_outs = entries
-      .filter(entry => entry.kind == :move_out)
-      .map(entry => (entry.tenant.lower_ascii(), entry.unit.lower_ascii(), entry.day))
-    (before, after) = (times_charged(history, :free), times_charged(history, :billable))
-    expect before.all((key, times) => after.get(key) == times)
-    expect after.all((key, times) => times == 1 and (before.has(key) or move_outs.has(key)))
-
-    unit_days = Set.of(after.map((key, _) => (key.1, key.2)))
-    expect unit_days.size == after.size
-    for at, entry in entries {
-      if model.is_real_move_out(entries, at) {
-        expect unit_days.has((entry.unit.lower_ascii(), entry.day))
-      }
-    }
-  })
-}
-
-// The words of the choice about move-outs, with single spaces.
-fn stated_choice(output: Str) -> Text {
-  (_, some(rest)) = output.cut_text("\nMove-outs:") else panic("no choices")
-  rest.cut_text("\n\n").0.words().list().join(" ")
-}
-
-test "the stated choice accounts for each move-out day, billed or free" (year: Year, steps: Steps)
-    with scenarios {
-  move_out_day = each(MoveOutDay.all)
-  with_history(year, steps, history => {
-    dates = run_dates(history, 0, 0)
-    choice = stated_choice(run_on(history, move_out_day).stdout)
-    expect stated_choice(run_on(history, move_out_day, dates).stdout) == choice
-    expect stated_choice(run_on(history, move_out_day, "{dates} --csv").stderr) == choice
-
-    entries = history.entries
-    (held, paid) = (times_charged(history, :free), times_charged(history, move_out_day))
-    for at, entry in entries {
-      if entry.kind != :move_out { continue }
-      key = (entry.tenant.lower_ascii(), entry.unit.lower_ascii(), entry.day)
-      if paid.has(key) and not held.has(key) {
-        expect choice.starts_with("The move-out day is billable.")
-      } else if not choice.starts_with("The move-out day is not billable.") {
-        if model.is_real_move_out(entries, at) {
-          expect paid.any((other, _) => other.1 == key.1 and other.2 == key.2)
-          expect choice.contains("free if another stay pays for the unit that day")
-        } else {
-          expect choice.contains("if the move-out is part of a rent change")
-        }
-      }
-    }
   })
 }
