@@ -1,5 +1,9 @@
 // The claims compare names by `key_of` too, so only these tests say which names are the same.
+import server/scenarios
+import ./helpers { header }
 import ./ledger { ann_moves_in, played }
+import ./main { expect_output }
+import ./printed { statement_page }
 
 fn chars_where(is_wanted: fn(Char) -> Bool) -> List<Char> {
   var chars = List<Char>()
@@ -164,4 +168,48 @@ test "no kind or number of spaces between its words makes another name" {
       expect_one_name("Ann Lee", "{gap}Ann{gap}Lee{gap}")
     }
   }
+}
+
+// Names in the whole command.
+
+test "i, I, ı and İ are one letter in a tenant, a unit and --tenant, but í is another"
+    with scenarios {
+  input = header + """
+    2027-04-01,İpek Işık,move-in,Kapı 1,,300,
+    2027-04-01,Ípek Işık,move-in,B1,,60,
+    2027-04-21,ipek ışık,move-out,KAPI 1,,,
+    """
+  body = """
+    İpek Işık, anchor day 1
+    Period                    Item             Unit    From         Days    Rent   Amount
+    2027-04-01 to 2027-04-30  Move-in charge   Kapı 1  2027-04-01  30/30  300.00   300.00
+                              Move-out credit  Kapı 1  2027-04-21  10/30  300.00  -100.00
+                              Period total                                         200.00
+    Tenant total                                                                   200.00
+
+    Total for İpek Işık: 200.00
+    """
+  expected = statement_page("2027-04-21", body)
+  expect_output("- --tenant 'IPEK IŞIK'", expected, input: input)
+}
+
+test "a name in capitals is billed on the account that it already has" with scenarios {
+  (name, spelling) = each(("Ali Yılmaz", "ALI YILMAZ"), ("Jan Weiß", "Jan Weiss"))
+  anchors = each(("", ""), ("01", "1"))
+  input = header + """
+    2024-01-01,{name},move-in,A1,,100,{anchors.0}
+    2024-01-20,{spelling},move-in,B1,,100,{anchors.1}
+    """
+  body = """
+    {name}, anchor day 1
+    Period                    Item            Unit  From         Days    Rent  Amount
+    2024-01-01 to 2024-01-31  Move-in charge  A1    2024-01-01  31/31  100.00  100.00
+                              Move-in charge  B1    2024-01-20  12/31  100.00   38.71
+                              Period total                                     138.71
+    Tenant total                                                               138.71
+
+    Total for all tenants: 138.71
+    """
+  expected = statement_page("2024-01-20", body)
+  expect_output("-", expected, input: input)
 }
