@@ -162,6 +162,11 @@ test "no invisible character makes another name, or is a name by itself" {
   }
 }
 
+test "a name with a direction mark is refused" {
+  expect played(["2024-01-31,Ann\u{200f},move-in,A1,,100,"])
+    == "2: tenant has a line break or another control character in it"
+}
+
 test "no kind or number of spaces between its words makes another name" {
   for space in printable_chars_where(char => char.is_space()) {
     for gap in ["{space}", "{space} ", " \u{200b}{space}"] {

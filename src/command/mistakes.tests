@@ -38,6 +38,38 @@ test "a rent of 1,025 in a row that lacks its last comma is refused" with scenar
   })
 }
 
+test "a rent of 1,250 in a row that lacks its last comma is refused" with scenarios {
+  with_tool(() => {
+    expect run_command("-", input: "{header}2027-04-10,Ann,move-in,A1,,1,250\n")
+      == refusal(1, `line 2: anchor "250" isn't a day of the month from 1 to 31`)
+  })
+}
+
+test "a unit that's let the day before it's left is refused" with scenarios {
+  input = header + """
+    2027-04-01,Ann,move-in,A1,,90,
+    2027-04-10,Ann,move-out,A1,,,
+    2027-04-09,Bo,move-in,a1,,90,
+    """
+  with_tool(() => {
+    expect run_command("-", input: input)
+      == refusal(1, "line 4: unit a1 is still rented to Ann on 2027-04-09")
+  })
+}
+
+test "a transfer between two ditto marks is refused" with scenarios {
+  input = """
+    date,tenant,event,unit,to_unit,rent,anchor,note
+    2027-04-01,Ann,move-in,A1,,90,,paid cash
+    2027-04-02,Bo,move-in,B1,,90,,"
+    2027-04-05,Ann,transfer,A1,C1,120,,"
+    """
+  with_tool(() => {
+    expect run_command("-", input: input)
+      == refusal(1, "line 3: a quote isn't closed, so its cell takes in another row")
+  })
+}
+
 test "a header with no rows is blamed, even below empty rows" with scenarios {
   with_tool(() => {
     expect run_command("-", input: "\n,,\n{header}")

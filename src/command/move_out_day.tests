@@ -142,6 +142,67 @@ test "a tenant whose move-out day is free is told why it can be" with scenarios 
   expect_output("- --bill-move-out-day --tenant Ann", expected, input: input)
 }
 
+test "changing units by a move-out and a move-in bills that day for both" with scenarios {
+  input = header + """
+    2027-04-01,Ann,move-in,A1,,90,
+    2027-04-10,Ann,move-out,A1,,,
+    2027-04-10,Ann,move-in,B1,,90,
+    """
+  body = """
+    Ann, anchor day 1
+    Period                    Item             Unit  From         Days   Rent  Amount
+    2027-04-01 to 2027-04-30  Move-in charge   A1    2027-04-01  30/30  90.00   90.00
+                              Move-in charge   B1    2027-04-10  21/30  90.00   63.00
+                              Move-out credit  A1    2027-04-11  20/30  90.00  -60.00
+                              Period total                                      93.00
+    Tenant total                                                                93.00
+
+    Total for all tenants: 93.00
+    """
+  expected = statement_page("2027-04-10", body, :billable)
+  expect_output("- --bill-move-out-day", expected, input: input)
+}
+
+test "the last move-out pays, and a transfer back into the unit isn't a rent change"
+    with scenarios {
+  input = header + """
+    2027-04-01,Ann,move-in,A1,,90,
+    2027-04-01,Cy,move-in,C1,,300,
+    2027-04-01,Cy,move-in,C2,,60,
+    2027-04-10,Bo,move-in,A1,,150,1
+    2027-04-10,Bo,move-out,A1,,,
+    2027-04-10,Ann,move-out,A1,,,
+    2027-04-10,Cy,move-out,C1,,,
+    2027-04-10,Cy,transfer,C2,C1,300,
+    2027-04-10,Cy,transfer,C1,C3,120,
+    """
+  body = """
+    Ann, anchor day 1
+    Period                    Item             Unit  From         Days   Rent  Amount
+    2027-04-01 to 2027-04-30  Move-in charge   A1    2027-04-01  30/30  90.00   90.00
+                              Move-out credit  A1    2027-04-11  20/30  90.00  -60.00
+                              Period total                                      30.00
+    Tenant total                                                                30.00
+
+    Cy, anchor day 1
+    Period                    Item             Unit  From         Days    Rent   Amount
+    2027-04-01 to 2027-04-30  Move-in charge   C1    2027-04-01  30/30  300.00   300.00
+                              Move-in charge   C2    2027-04-01  30/30   60.00    60.00
+                              Transfer credit  C2    2027-04-10  21/30   60.00   -42.00
+                              Transfer charge  C3    2027-04-10  21/30  120.00    84.00
+                              Move-out credit  C1    2027-04-11  20/30  300.00  -200.00
+                              Period total                                       202.00
+    Tenant total                                                                 202.00
+
+    Bo, anchor day 1
+    Nothing to bill.
+
+    Total for all tenants: 232.00
+    """
+  expected = statement_page("2027-04-10", body, :billable)
+  expect_output("- --bill-move-out-day", expected, input: input)
+}
+
 test "a rent change and a transfer on one day bill only the new unit" with scenarios {
   input = header + """
     2024-01-01,Ann,move-in,A1,,100,

@@ -1,7 +1,7 @@
 // Worked examples of runs, as tables and as CSV.
 import server/scenarios { CommandResult, run_command }
 import ../helpers { header }
-import ../main { expect_output, refusal, with_tool }
+import ../main { body_of, expect_output, refusal, with_tool }
 import ../printed { csv_header, run_page }
 
 test "a run has the lines between its dates, whenever their period began" with scenarios {
@@ -74,6 +74,23 @@ test "a run's figures are exact beyond the largest rent, on either side of zero"
         "Billed before 2024-04-02: 184467440737095516.14",
         "Total for this run: -178318526045858998.94",
         "Billed through 9998-12-31: 6148914691236517.20",
+      ]
+  })
+}
+
+test "a run's figures don't show that an earlier row was given to another tenant" with scenarios {
+  input = header + """
+    2023-12-01,Ann,move-in,A1,,100,
+    2023-12-01,Bo,move-in,B1,,100,
+    2024-01-01,{each("Ann", "Bo")},move-in,C1,,50,
+    """
+  with_tool(() => {
+    expect body_of(run_command("- --from 2024-02-01 --through 2024-02-29", input: input))
+        .last_items(3)
+      == [
+        "Billed before 2024-02-01: 450.00",
+        "Total for this run: 250.00",
+        "Billed through 2024-02-29: 700.00",
       ]
   })
 }

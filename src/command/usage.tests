@@ -27,6 +27,15 @@ test "a run needs two dates, in order" with scenarios {
   })
 }
 
+test "an option that's given twice takes its last value" with scenarios {
+  with_tool(() => {
+    expect run_command("in --tenant 'Ann Lee' --tenant 'Bo Diaz'").stdout
+      .ends_with("Total for Bo Diaz: 110.95\n")
+    expect run_command("in --through 2024-05-01 --through 2024-01-31").stdout
+      .ends_with("all tenants: 132.76\n")
+  })
+}
+
 test "the help gives --bill-move-out-day" with scenarios {
   with_tool(() => {
     expect run_command("--help").stdout.contains("\n  --bill-move-out-day ")
