@@ -1,36 +1,32 @@
 # prorate
 
-Prorates self-storage rent to the cent for move-ins, unit transfers and move-outs. Each tenant is
-billed on their own day of the month, their *anchor*, which survives short months: the 31st is
-billed on the last day of February, and on the 31st again in March.
+This command works out the rent at a self-storage business. A clerk gives it a file of move-ins,
+unit transfers and move-outs, and it prints each tenant's charges and credits, prorated to the cent.
+It can print a [statement](#printing-a-statement) of everything so far, or just
+[one month's run](#the-monthly-run) for the books.
 
-## Running it
+Each tenant is billed on their own day of the month, which is called their *anchor*. It survives
+short months, so a tenant anchored on the 31st is billed on the last day of February, and on the
+31st again in March.
 
-    stet build                                            # writes tmp/main
+## Printing a statement
+
+Run these from the project's folder. The first builds the command as tmp/main.
+
+    stet build
     tmp/main examples/tenants.csv
-    tmp/main examples/tenants.csv --through 2024-06-30
 
-It prints every billing period that begins on or before the `--through` date, which by default is
-the latest date in the file. Give `-` as the file to read standard input. `--tenant NAME` limits a
-statement or a [run](#runs), with its totals, to one tenant. The whole file is still checked.
-
-The exit code is 1 for a mistake in the file, 2 for a wrong option, a file that can't be read or a
-`--tenant` who has no row in it, and 3 if output was lost.
-
-The file is CSV, with one row for each event:
+The file is CSV, with one row for each event. The example has these rows.
 
     date,tenant,event,unit,to_unit,rent,anchor
     2024-01-31,Ann Lee,move-in,A1,,100.00,
     2024-02-10,Ann Lee,transfer,A1,B2,150.00,
     2024-04-12,Ann Lee,move-out,B2,,,
+    2024-03-20,Bo Diaz,move-in,C3,,79.99,1
+    2024-04-16,Bo Diaz,transfer,C3,C4,79.99,
 
-| event | unit | to_unit | rent | anchor |
-|-|-|-|-|-|
-| `move-in` | the unit taken | blank | its monthly rent | 1 to 31 in one or two digits, or blank for the day of the tenant's first move-in |
-| `transfer` | the unit left | the unit taken | the new unit's monthly rent | blank |
-| `move-out` | the unit left | blank | blank | blank |
-
-Those rows are billed like this. [examples/tenants.txt](examples/tenants.txt) is a whole statement.
+The statement has a table for each tenant. This is Ann Lee's, and
+[examples/tenants.txt](examples/tenants.txt) has the whole statement.
 
     Ann Lee, anchor day 31
     Period                    Item             Unit  From         Days    Rent  Amount
@@ -45,13 +41,16 @@ Those rows are billed like this. [examples/tenants.txt](examples/tenants.txt) is
                               Period total                                       60.00
     Tenant total                                                                342.76
 
-## Runs
+The statement has every billing period that begins on or before the latest date in the file. To
+choose another date, add an option such as `--through 2024-06-30`.
+
+## The monthly run
 
     tmp/main examples/tenants.csv --from 2024-02-01 --through 2024-02-29
 
-With `--from`, it prints a *run* in place of the statement: just the lines whose From date is
-between the two dates, both included, whenever their period began. Tenants with no such line are
-left out.
+With `--from`, the command prints a *run* in place of the statement. A run has just the lines whose
+From date is between the two dates, both included, whenever their period began. Tenants with no such
+line are left out.
 
     Ann Lee, anchor day 31
     Period                    Item             Unit  From         Days    Rent  Amount
@@ -68,12 +67,41 @@ Begin each run on the day after the last one ended. If its "Billed before" isn't
 "Billed through", an earlier row was added or changed.
 
 Add `--csv` to get the same lines for the books. Standard output then has only the rows, and the
-first line, the choices and the three closing lines go to standard error.
+first line, the choices and the three closing lines go to standard error. The rows begin like this.
 
     date,tenant,unit,item,period_start,period_end,days,period_days,rent,amount
     2024-02-10,Ann Lee,A1,Transfer credit,2024-01-31,2024-02-28,19,29,100.00,-65.52
 
-Names are written unaltered, so a spreadsheet may take one that begins with `=` for a formula.
+## The file
+
+Every row has a date, a tenant and an event. This table says what goes in its other cells.
+
+| event | unit | to_unit | rent | anchor |
+|-|-|-|-|-|
+| `move-in` | the unit taken | blank | its monthly rent | 1 to 31 in one or two digits, or blank for the day of the tenant's first move-in |
+| `transfer` | the unit left | the unit taken | the new unit's monthly rent | blank |
+| `move-out` | the unit left | blank | blank | blank |
+
+Rows may be in any order, but those of one date take effect in the order of the file. A unit may be
+let again on the day that it's left. Two tenants with the same name are taken for one, so tell them
+apart, as by an account number. Give `-` as the file to read standard input.
+
+Add `--tenant NAME` to limit a statement or a run, with its totals, to one tenant. The whole file is
+checked, whichever tenant or dates are asked for.
+
+The exit code is 1 for a mistake in the file, and 3 if output was lost. It's 2 for a wrong option, a
+file that can't be read, or a `--tenant` who has no row in the file.
+
+## How it bills
+
+- Rent is charged in advance, to the end of the period. Leaving a unit credits the rest of it.
+- Each line is rent × days ÷ the period's length, rounded to the nearest cent, with half a cent
+  going away from zero. A stay that is both charged and credited for part of one period is rounded
+  twice, so it can differ by a cent from rounding its days once.
+- The move-in day is billable and the move-out day is not, unless `--bill-move-out-day` is given.
+  The day of a transfer goes to the new unit.
+
+Every statement begins by stating these choices and the input layout.
 
 ## Billing the move-out day
 
@@ -96,17 +124,6 @@ so runs with and without it don't join up, and could post a credit twice or miss
   same date, at any rent. Its day is never billed as a move-out day, and it's passed over in
   choosing the last row.
 
-## How it bills
-
-- Rent is charged in advance, to the end of the period. Leaving a unit credits the rest of it.
-- Each line is rent × days ÷ the period's length, rounded to the nearest cent, with half a cent
-  going away from zero. A stay that is both charged and credited for part of one period is rounded
-  twice, so it can differ by a cent from rounding its days once.
-- The move-in day is billable and the move-out day is not, unless `--bill-move-out-day` is given.
-  The day of a transfer goes to the new unit.
-
-Every statement begins by stating these choices and the input layout.
-
 ## Limits
 
 - A statement needs no `--through`, so one future date in the file bills everyone up to it, as does
@@ -116,6 +133,8 @@ Every statement begins by stating these choices and the input layout.
 - Names ignore case, and the file can't say which language one is in. So i, I, ı and İ are one
   letter in tenants, units and `--tenant`, though í is another. Yılmaz and Yilmaz are one name, as
   are Weiß and Weiss. Two such tenants need an account number to tell them apart.
+- A name with a direction mark, such as U+200F, is refused, though other invisible characters are
+  ignored.
 - A file needn't end with a line break. So one that was cut short in its last cell is billed as it
   stands, as with anchor 3 for 31.
 - A rent has no commas. `1,025` is refused even if its row lacks its last comma, since 025 isn't an
@@ -128,11 +147,21 @@ Every statement begins by stating these choices and the input layout.
 - An anchor never changes, even for a tenant who leaves and comes back. To give them a new one, list
   them under another name.
 - A rent is changed by a move-out and a move-in on one day, and is shown as those two moves.
+- With `--bill-move-out-day`, changing units by a move-out and a move-in bills that day for both
+  units, so the clerk should enter a transfer.
 - With `--bill-move-out-day`, a transfer between equal rents can change a total, even another
   tenant's. Its own lines still cancel. But it may change which unit is empty at a day's end, and so
   whether a move-out day is billed.
+- "Billed before" can match the last run's "Billed through" even though a row that was already
+  posted has been given to another tenant, since it's one sum for all of them.
+- `--csv` writes names unaltered, so a spreadsheet may take one that begins with `=` for a formula.
+- An option that is given twice takes its last value, so `--tenant Ann --tenant Bo` bills only Bo.
 
 ## What's proved, and what's tested
+
+Most of the rules about days and money are proved, as listed here. Reading the file and printing the
+bills are only tested. `stet prove --thorough` checks the proofs, and
+`stet test --thorough --scripts` runs the tests. A *stay* is one tenant's time in one unit.
 
 **From rows to stays.** For any rows that are accepted, in any order, it's proved that:
 
@@ -141,7 +170,7 @@ Every statement begins by stating these choices and the input layout.
 - Each move-in or transfer begins one stay in a unit, with the row's unit, rent and date. Each
   transfer or move-out ends one, in the row's unit and on its date. Nothing else begins or ends one.
 - On any day, a tenant has just the units that their rows up to that day have entered and not left.
-- No unit is held or paid for twice on one day, whether by one tenant or by two.
+- No unit is paid for twice on one day, whether by one tenant or by two. So none is held twice.
 - A tenant pays for each day that they have a unit. The only other days that they pay for are days
   on which they moved out of it, other than as part of a rent change, and only with
   `--bill-move-out-day`.
@@ -191,16 +220,17 @@ change (see [Limits](#limits)).
 **Where the proofs stop.** They begin with rows that have been read, and end with bills that are yet
 to be printed. These are only tested:
 
-- Reading the file and the command line, that no row is lost in reading, and refusing a header or a
-  cell that's wrong.
-- Which spellings are the same name. The proofs compare names as the code does.
-- That rows of one date take effect in the file's order, and the order in which tenants, and the
-  lines of a bill, are listed.
-- Which of several mistakes is reported, its wording, the line that it names, and that a mistake
-  leaves nothing printed.
-- The default `--through` date, and printing the statement, with its tenant and grand totals.
-- Finding the `--tenant`, which tenants a run shows, adding up their parts of its figures, and
-  printing it as a table or as CSV.
+- The file and the command line are read rightly. No row is lost, and a header or a cell that's
+  wrong is refused.
+- The right spellings count as the same name. The proofs compare names as the code does.
+- Rows of one date take effect in the file's order. Tenants, and the lines of a bill, are listed in
+  the right order.
+- The right one of several mistakes is reported, with its wording and its line, and nothing else is
+  printed.
+- A statement goes to the file's latest date by default, and is printed rightly, with its tenant and
+  grand totals.
+- The `--tenant` is found. A run shows the right tenants, adds up their parts of its figures, and is
+  printed rightly as a table or as CSV.
 
 The proofs are about runs that finish, and don't rule out a panic. Lookups and arithmetic that the
 compiler couldn't prove safe are checked at run time.
