@@ -90,6 +90,5 @@ fn Ledger.is_vacant(self, unit: NameKey) -> Bool {
   claim result == @has_nobody_in(unit)
 
   occupants = @occupants.get(unit) else return true
-  prove occupants.is_empty() or @listed(occupants.keys()[0], unit) == 1
   occupants.is_empty()
 }

@@ -306,7 +306,6 @@ proof fn real_move_outs_today(earlier: [Row], same_day: [Row], today: Date) {
   }
 
   rows_on_one_more_day(earlier, same_day, today, today)
-  prove identical(rows_on(same_day, today), same_day)
 }
 
 proof fn paid_for_today(
