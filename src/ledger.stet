@@ -276,6 +276,7 @@ fn not_in_unit(row: Row) -> Mistake {
 // Fails if the row put its tenant in a unit that someone else still has, as both would pay for it.
 fn Ledger.refuse_shared_unit(self, row: Row) {
   claim succeeds == @is_alone_after(row)
+  claim if fails Mistake { line, .. } { line == row.line }
 
   unit = match row.action {
     :move_in(_, _) => row.unit
